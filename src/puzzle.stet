@@ -1,0 +1,31 @@
+// A finished puzzle. Only one that has passed its checks can be made, so only those are printed.
+import ./grid { Grid, is_answer }
+import ./reasoning { Step, places_left }
+import ./shapes { Place }
+
+pub type Puzzle {
+  pub readonly grid: Grid,
+  pub readonly key: List<Place>,
+  pub readonly steps: List<Step>,
+}
+  // The key covers the board, and has each domino of the set exactly once.
+  claim is_answer(@grid, @key)
+
+  // There's no other way to draw the borders.
+  claim every answer: List<Place>, place: Place {
+    if is_answer(@grid, answer) { answer.has(place) == @key.has(place) }
+  }
+
+  // The steps hold, and leave nothing but the key.
+  claim places_left(@grid, @steps) == @key
+
+// Returns none unless the steps lead from the bare numbers to an answer.
+pub fn Puzzle.check(take grid: Grid, take steps: List<Step>) -> Puzzle? {
+  claim if result is some(puzzle) {
+    identical(puzzle.grid, old grid) and puzzle.steps == old steps
+  }
+
+  key = try places_left(grid, steps)
+  if not grid.is_solved_by(key) { return none }
+  Puzzle { grid, key, steps }
+}

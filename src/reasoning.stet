@@ -1,0 +1,112 @@
+// The steps that a person takes to solve a puzzle, and a check that they hold. The check is proved
+// never to rule out a domino of any answer, so the code that finds the steps needn't be trusted.
+import ./grid { Grid, is_answer }
+import ./shapes { Place, Square, places_among }
+import ./tiles { Tile }
+
+// Something that an answer has exactly one domino for.
+pub type Need = square(Square) | tile(Tile)
+
+// A need that has only this place left: a square with one free neighbor, or a unique pair.
+pub data Forced { need: Need, place: Place }
+
+// A domino at `place` would force those in `chain`, and then `stranded` would have no place left.
+pub data DeadEnd { place: Place, chain: List<Forced>, stranded: Need }
+
+pub type Step = lay(Forced) | rule_out(DeadEnd)
+
+fn is_real(grid: Grid, need: Need) -> Bool {
+  match need {
+    :square(square) => grid.numbers.has(square)
+    :tile(tile) => tile.high <= grid.set
+  }
+}
+
+fn meets(grid: Grid, place: Place, need: Need) -> Bool {
+  match need {
+    :square(square) => place.covers(square)
+    :tile(tile) => grid.tile_at(place) == tile
+  }
+}
+
+// Whether two different places share a square, or would hold the same domino.
+fn are_rivals(grid: Grid, one: Place, other: Place) -> Bool {
+  one != other
+    and (other.covers(one.first)
+      or other.covers(one.second)
+      or grid.tile_at(one) == grid.tile_at(other))
+}
+
+pub spec fn is_within(layout: [Place], open: [Place]) -> Bool {
+  every place in layout { open.has(place) }
+}
+
+// Returns the places that stay open once a domino is laid at this one.
+fn after_laying(grid: Grid, open: [Place], laid: Place) -> List<Place> {
+  claim every answer: List<Place> {
+    if is_answer(grid, answer) and is_within(answer, open) and answer.has(laid) {
+      is_within(answer, result)
+    }
+  }
+
+  open.filter(place => not are_rivals(grid, laid, place))
+}
+
+// Lays a forced domino, or returns none if its need has another place.
+fn after_forced(grid: Grid, open: [Place], forced: Forced) -> List<Place>? {
+  claim every answer: List<Place> {
+    if is_answer(grid, answer) and is_within(answer, open) and result is some(left) {
+      is_within(answer, left)
+    }
+  }
+
+  if not is_real(grid, forced.need) { return none }
+  if open.any(place => place != forced.place and meets(grid, place, forced.need)) { return none }
+  after_laying(grid, open, forced.place)
+}
+
+fn is_dead_end(grid: Grid, open: [Place], dead_end: DeadEnd) -> Bool {
+  claim every answer: List<Place> {
+    if result and is_answer(grid, answer) and is_within(answer, open) {
+      not answer.has(dead_end.place)
+    }
+  }
+
+  var left = after_laying(grid, open, dead_end.place)
+  for forced in dead_end.chain {
+    invariant every answer: List<Place> {
+      if is_answer(grid, answer) and is_within(answer, open) and answer.has(dead_end.place) {
+        is_within(answer, left)
+      }
+    }
+
+    left = after_forced(grid, left, forced) else return false
+  }
+
+  is_real(grid, dead_end.stranded) and not left.any(place => meets(grid, place, dead_end.stranded))
+}
+
+// Follows the steps from a bare grid, and returns the places where a domino could still lie.
+// Returns none if a step doesn't follow from those before it.
+pub fn places_left(grid: Grid, steps: [Step]) -> List<Place>? {
+  claim every answer: List<Place> {
+    if is_answer(grid, answer) and result is some(left) { is_within(answer, left) }
+  }
+
+  var open = places_among(grid.numbers.keys())
+  for step in steps {
+    invariant every answer: List<Place> {
+      if is_answer(grid, answer) { is_within(answer, open) }
+    }
+
+    match step {
+      :lay(forced) => open = try after_forced(grid, open, forced)
+      :rule_out(dead_end) => {
+        if not is_dead_end(grid, open, dead_end) { return none }
+        open.retain(place => place != dead_end.place)
+      }
+    }
+  }
+
+  open
+}
