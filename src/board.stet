@@ -1,13 +1,17 @@
 // An empty board that a set is known to tile. Numbers can only be placed on one of these, so a
 // shape that can't be tiled is always refused first.
 import graph
-import ./shapes { Extent, Place, Shape, Square, is_tiling }
+import ./shapes { Extent, Place, Shape, Square, is_tiling, places_among }
 import ./tiles { DominoSet, set_name, tile_count }
+
+// A place, with the positions of its two squares in the board's list.
+pub data Link { place: Place, first: Int, second: Int }
 
 pub type Board {
   pub readonly set: DominoSet,
   pub readonly shape: Shape,
   pub readonly squares: List<Square>,
+  pub readonly links: List<Link>,
   pub readonly tiling: List<Place>,  // One way to cover it.
 }
   claim @squares.size == 2 * tile_count(@set)
@@ -35,14 +39,15 @@ pub fn Board.new(set: DominoSet, shape: Shape) -> Board {
   squares = shape.squares()
   if squares.size != 2 * tile_count(set) { fail Refusal.wrong_area(set, squares.size) }
 
-  tiling = fullest_layout(squares)
+  links = places_among(squares).map(place => link(squares, place))
+  tiling = fullest_layout(squares, links)
   if not is_tiling(squares, tiling) { fail Refusal.no_tiling(squares.size - 2 * tiling.size) }
-  Board { set, shape, squares, tiling }
+  Board { set, shape, squares, links, tiling }
 }
 
 // Lays as many dominoes as the squares can hold, which is a maximum matching of neighbors.
-fn fullest_layout(squares: [Square]) -> List<Place> {
-  edges = shapes.places_among(squares).map(place => ends(squares, place))
+fn fullest_layout(squares: [Square], links: [Link]) -> List<Place> {
+  edges = links.map(edge => (edge.first, edge.second))
   network = graph.Network.undirected(squares.size, edges) else panic("each edge joins two squares")
 
   var layout = List<Place>()
@@ -55,11 +60,10 @@ fn fullest_layout(squares: [Square]) -> List<Place> {
   layout
 }
 
-// Returns the positions of a place's two squares in the list.
-pub fn ends(squares: [Square], place: Place) -> (Int, Int) {
+fn link(squares: [Square], place: Place) -> Link {
   first = squares.find(place.first) else panic("the place is on the board")
   second = squares.find(place.second) else panic("the place is on the board")
-  (first, second)
+  Link { place, first, second }
 }
 
 // The usual board for a set, which is one column wider than it's tall.
