@@ -2,8 +2,13 @@ import cli
 import io
 import system
 import ./board { Board }
+import ./maker
+import ./plain_text
 import ./shapes { Extent, Shape }
 import ./tiles { DominoSet, set_name }
+
+// A random seed has at most six digits, so that it's easy to read out and to type.
+const random_seeds = 1_000_000
 
 // Makes a puzzle: a full set of dominoes with the borders erased.
 data Options {
@@ -11,14 +16,17 @@ data Options {
   frame: Bool,         // leave a hole in the middle of the board
   size: Extent?,       // the board's columns and rows, such as 8x7
   hole: Extent?,       // the hole's columns and rows, for a frame of that size
+  seed: u32?,          // the puzzle's number, to make the same one again
 }
   where hole is none or size is not none, "--hole needs --size",
     not frame or size is none or hole is not none, "--frame with --size needs --hole"
 
-Options is cli.Cli { set as "--set N", size as "--size CxR", hole as "--hole CxR" }
+Options is cli.Cli {
+  set as "--set N", size as "--size CxR", hole as "--hole CxR", seed as "--seed N"
+}
 
 // Why a run made no puzzle, in words for the user.
-type Failure = refused(Text)
+type Failure = refused(Text) | gave_up(Text)
 
 fn choose_shape(options: Options) -> Shape {
   if options.size is some(outer) { return Shape { outer, hole: options.hole } }
@@ -33,7 +41,11 @@ fn run(options: Options) {
     fail Failure.refused("the {shape} can't be tiled: {refusal}")
   }
 
-  Console.print("A {set_name(empty.set)} set tiles the {empty.shape}.")
+  seed = options.seed else u32(Random.below(random_seeds))
+  made = maker.make(empty, seed) else fail Failure.gave_up("found no puzzle for the {shape}")
+
+  Console.print("Puzzle {seed}: {set_name(options.set)} set, {shape}\n")
+  Console.print(plain_text.numbers(made, shape.outer).trim_end())
 }
 
 fn report_error(exit_code: u8, message: Str) -> u8 {
@@ -44,6 +56,7 @@ fn main() -> u8 {
   options = cli.read<Options>("dominoes") catch e { return cli.report(e) }
   run(options) catch failure {
     return match failure {
+      :gave_up(message) => report_error(1, message)
       :refused(message) => report_error(2, message)
     }
   }

@@ -46,3 +46,11 @@ test "a wrong option is explained" with scenarios {
     expect result.stderr.contains(message)
   })
 }
+
+test "the number that's printed makes the same puzzle again" with scenarios {
+  with_tool(() => {
+    first = run_command("--frame").stdout
+    seed = first.trim_prefix("Puzzle ").cut(':').0
+    expect run_command("--frame --seed {seed}") == CommandResult { stdout: first }
+  })
+}

@@ -1,0 +1,49 @@
+import ./board { standard_frame, standard_rectangle }
+import ./model { Numbers, Spot }
+import ./shapes { Extent, Shape, Square }
+
+fn numbers_of(board: Board, made: Puzzle) -> Numbers {
+  List.filled_by(board.shape.outer.rows, row => {
+    List.filled_by(board.shape.outer.columns, column => made.grid.numbers.get(Square {
+      row,
+      column,
+    }))
+  })
+}
+
+fn position(square: Square) -> (Int, Int) { (square.row, square.column) }
+
+fn key_of(made: Puzzle) -> List<Spot> {
+  made.key.map(place => (position(place.first), position(place.second))).sorted()
+}
+
+fn usual_board(set: Int, is_frame: Bool) -> Board {
+  if not is_frame { return Board(set, standard_rectangle(set)) }
+  Board(set, standard_frame(set) else panic("the set has a frame"))
+}
+
+type SmallSet = Int where 2 <= it <= 6
+
+test "trying every layout finds the key, and nothing else" (
+  set: SmallSet,
+  is_frame: Bool,
+  seed: u32,
+) {
+  board = usual_board(set, is_frame)
+  made = make(board, seed) else panic("no puzzle was found")
+  expect made.grid.numbers.keys() == board.squares
+  expect model.all_answers(numbers_of(board, made), set) == [key_of(made)]
+}
+
+test "the smallest and the thinnest boards have puzzles" {
+  (set, columns, rows) = each((1, 3, 2), (1, 1, 6), (6, 56, 1), (6, 2, 28), (6, 14, 4))
+  board = Board(set, Shape { outer: Extent { columns, rows } })
+  made = make(board, 1) else panic("no puzzle was found")
+  expect model.all_answers(numbers_of(board, made), set) == [key_of(made)]
+}
+
+test "a seed always gives the same puzzle, and another seed gives another" {
+  board = usual_board(6, false)
+  expect make(board, 7)?.grid == make(board, 7)?.grid
+  expect make(board, 7)?.grid != make(board, 8)?.grid
+}

@@ -1,0 +1,82 @@
+// A slow, plain model of the puzzle, written from the spec. It shares no code with the program.
+
+// Rows of numbers, with none for a square in the hole.
+pub type Numbers = List<List<Int?>>
+
+// A domino's two squares, each as a row and a column.
+pub type Spot = ((Int, Int), (Int, Int))
+
+fn number_at(numbers: Numbers, square: (Int, Int)) -> Int? {
+  try (try numbers.get(square.0)).get(square.1)
+}
+
+fn squares_of(numbers: Numbers) -> List<(Int, Int)> {
+  var squares = List<(Int, Int)>()
+  for row, line in numbers {
+    for column, number in line {
+      if number is not none { squares.push((row, column)) }
+    }
+  }
+
+  squares
+}
+
+// The sorted numbers at a spot, or none if it's off the board.
+fn pair_at(numbers: Numbers, spot: Spot) -> (Int, Int)? {
+  one = try number_at(numbers, spot.0)
+  other = try number_at(numbers, spot.1)
+  (min(one, other), max(one, other))
+}
+
+pub fn whole_set(highest: Int) -> List<(Int, Int)> {
+  var pairs = List<(Int, Int)>()
+  for low in 0..=highest {
+    for high in low..=highest { pairs.push((low, high)) }
+  }
+
+  pairs
+}
+
+fn all_spots(numbers: Numbers) -> List<Spot> {
+  var spots = List<Spot>()
+  for (row, column) in squares_of(numbers) {
+    for next in [(row, column + 1), (row + 1, column)] {
+      if number_at(numbers, next) is not none { spots.push(((row, column), next)) }
+    }
+  }
+
+  spots
+}
+
+fn touches(spot: Spot, square: (Int, Int)) -> Bool { spot.0 == square or spot.1 == square }
+
+// Tries every way to draw the borders, and returns those that use the whole set, each sorted.
+pub fn all_answers(numbers: Numbers, highest: Int) -> List<List<Spot>> {
+  completions(numbers, all_spots(numbers), squares_of(numbers), whole_set(highest))
+}
+
+fn completions(
+  numbers: Numbers,
+  spots: [Spot],
+  bare: [(Int, Int)],
+  unused: [(Int, Int)],
+) -> List<List<Spot>> {
+  square = bare.first() else return if unused.is_empty() { [[]] } else { [] }
+  var answers = List<List<Spot>>()
+  for spot in spots {
+    if spot.0 != square or not bare.has(spot.1) { continue }
+    pair = pair_at(numbers, spot) else continue
+    if not unused.has(pair) { continue }
+
+    still_bare = bare.filter(other => not touches(spot, other))
+    for rest in completions(numbers, spots, still_bare, unused.filter(other => other != pair)) {
+      answers.push((rest + [spot]).sorted())
+    }
+  }
+
+  answers
+}
+
+expect all_answers([[0, 0, 1], [0, 1, 1]], 1).size == 3
+expect all_answers([[0, 0, 0], [1, 1, 1]], 1).size == 2
+expect all_answers([[0, 1, 0], [1, 0, 1]], 1).size == 0
