@@ -2,6 +2,7 @@ import cli
 import io
 import system
 import ./board { Board }
+import ./grade { Grade }
 import ./maker
 import ./plain_text
 import ./shapes { Extent, Shape }
@@ -12,17 +13,22 @@ const random_seeds = 1_000_000
 
 // Makes a puzzle: a full set of dominoes with the borders erased.
 data Options {
-  set: DominoSet = 6,  // the highest number on a domino
-  frame: Bool,         // leave a hole in the middle of the board
-  size: Extent?,       // the board's columns and rows, such as 8x7
-  hole: Extent?,       // the hole's columns and rows, for a frame of that size
-  seed: u32?,          // the puzzle's number, to make the same one again
+  set: DominoSet = 6,    // the highest number on a domino
+  grade: Grade = :easy,  // the reasoning that it takes
+  frame: Bool,           // leave a hole in the middle of the board
+  size: Extent?,         // the board's columns and rows, such as 8x7
+  hole: Extent?,         // the hole's columns and rows, for a frame of that size
+  seed: u32?,            // the puzzle's number, to make the same one again
 }
   where hole is none or size is not none, "--hole needs --size",
     not frame or size is none or hole is not none, "--frame with --size needs --hole"
 
 Options is cli.Cli {
-  set as "--set N", size as "--size CxR", hole as "--hole CxR", seed as "--seed N"
+  set as "--set N",
+  grade as "--grade",
+  size as "--size CxR",
+  hole as "--hole CxR",
+  seed as "--seed N"
 }
 
 // Why a run made no puzzle, in words for the user.
@@ -42,9 +48,11 @@ fn run(options: Options) {
   }
 
   seed = options.seed else u32(Random.below(random_seeds))
-  made = maker.make(empty, seed) else fail Failure.gave_up("found no puzzle for the {shape}")
+  made = maker.make(empty, options.grade, seed) else fail Failure.gave_up(
+    "found no {options.grade} puzzle for the {shape}. Try an easier grade, or a larger or wider board"
+  )
 
-  Console.print("Puzzle {seed}: {set_name(options.set)} set, {shape}\n")
+  Console.print("Puzzle {seed}: {made.grade}, {set_name(options.set)} set, {shape}\n")
   Console.print(plain_text.numbers(made, shape.outer).trim_end())
 }
 

@@ -16,6 +16,21 @@ test "the options choose the board" with scenarios {
   })
 }
 
+test "the heading gives the grade" with scenarios {
+  with_tool(() => {
+    expect run_command("--seed 3").stdout.starts_with("Puzzle 3: easy, double-six set")
+    expect run_command("--seed 3 --grade hard").stdout.starts_with("Puzzle 3: hard, double-six set")
+  })
+}
+
+test "a grade that can't be found prints no puzzle" with scenarios {
+  with_tool(() => {
+    result = run_command("--set 2 --frame --grade medium")
+    expect result.exit_code == 1 and result.stdout == ""
+    expect result.stderr.contains("found no medium puzzle for the 4x4 frame (2x2 hole)")
+  })
+}
+
 test "a board that can't be tiled is refused, with the reason" with scenarios {
   with_tool(() => {
     expect run_command("--size 8x8") == refusal(

@@ -2,20 +2,24 @@
 import random { Rng }
 import ./arrangement { Arrangement }
 import ./board { Board }
+import ./grade { Grade, grade_of }
 import ./puzzle { Puzzle }
 import ./solver { Attempt }
 
 // How long to search before giving up. These are counts and not times, so that a seed always gives
-// the same puzzle.
-const max_fresh_starts = 200
-const max_fruitless_exchanges = 200
+// the same puzzle. A small board gets more fresh starts, since they're quick and few of them are
+// hard.
+const max_squares_shuffled = 100_000
+const max_fruitless_exchanges_per_square = 2
 
 // Returns none if the search gives up.
-pub fn make(board: Board, seed: Int) -> Puzzle? {
+pub fn make(board: Board, grade: Grade, seed: Int) -> Puzzle? {
+  claim if result is some(made) { made.grade == grade and made.grid.set == board.set }
+
   var rng = random.new(seed)
-  for _ in 0..max_fresh_starts {
-    (laid, attempt) = improve(board, Arrangement.shuffled(board, edit rng), edit rng)
-    if not attempt.unsettled.is_empty() { continue }
+  for _ in 0..max_squares_shuffled / board.squares.size {
+    (laid, attempt) = search(board, grade, edit rng)
+    if not attempt.unsettled.is_empty() or grade_of(attempt.steps) != grade { continue }
 
     return Puzzle.check(laid.grid(board), attempt.steps)
       else panic("the solver's steps lead to an answer")
@@ -24,15 +28,17 @@ pub fn make(board: Board, seed: Int) -> Puzzle? {
   none
 }
 
-// Moves dominoes that the solver couldn't find, and keeps each move that leaves it no worse off.
-fn improve(board: Board, take start: Arrangement, edit rng: Rng) -> (Arrangement, Attempt) {
-  var laid = start, best = solver.solve(board, laid.numbers), fruitless = 0
-  while fruitless < max_fruitless_exchanges {
+// Starts from a fresh shuffle, moves dominoes that the solver couldn't find, and keeps each move
+// that leaves it no worse off.
+fn search(board: Board, limit: Grade, edit rng: Rng) -> (Arrangement, Attempt) {
+  var laid = Arrangement.shuffled(board, edit rng)
+  var best = solver.solve(board, laid.numbers, limit), fruitless = 0
+  while fruitless < max_fruitless_exchanges_per_square * board.squares.size {
     one = rng.choice(best.unsettled) else break
     other = rng.below(board.squares.size)
     laid.exchange(one, other)
 
-    attempt = solver.solve(board, laid.numbers)
+    attempt = solver.solve(board, laid.numbers, limit)
     fruitless = if attempt.unsettled.size < best.unsettled.size { 0 } else { fruitless + 1 }
     if attempt.unsettled.size <= best.unsettled.size {
       best = attempt

@@ -22,28 +22,53 @@ fn usual_board(set: Int, is_frame: Bool) -> Board {
   Board(set, standard_frame(set) else panic("the set has a frame"))
 }
 
-type SmallSet = Int where 2 <= it <= 6
+// From double-four up, both usual boards have puzzles of every grade.
+type SmallSet = Int where 4 <= it <= 6
 
 test "trying every layout finds the key, and nothing else" (
   set: SmallSet,
   is_frame: Bool,
+  grade: Grade,
   seed: u32,
 ) {
+  set_time_limit(120s)
   board = usual_board(set, is_frame)
-  made = make(board, seed) else panic("no puzzle was found")
+  made = make(board, grade, seed) else panic("no puzzle was found")
   expect made.grid.numbers.keys() == board.squares
   expect model.all_answers(numbers_of(board, made), set) == [key_of(made)]
+}
+
+test "no easier reasoning would do" (set: SmallSet, is_frame: Bool, grade: Grade, seed: u32) {
+  set_time_limit(120s)
+  board = usual_board(set, is_frame)
+  made = make(board, grade, seed) else panic("no puzzle was found")
+  numbers = numbers_of(board, made)
+  expect model.is_settled(numbers, set, looks_ahead: false) == (grade == :easy)
+  expect model.is_settled(numbers, set, looks_ahead: true) == (grade != :hard)
+}
+
+test "double-two and double-three have easy puzzles" (is_frame: Bool, seed: u32) {
+  set = each(2, 3)
+  board = usual_board(set, is_frame)
+  made = make(board, :easy, seed) else panic("no puzzle was found")
+  expect model.all_answers(numbers_of(board, made), set) == [key_of(made)]
+}
+
+test "it gives up on a grade that the board can't have" {
+  // A strip unravels from its ends, whatever its numbers.
+  strip = Board(2, Shape { outer: Extent { columns: 12, rows: 1 } })
+  expect make(strip, :medium, 1) is none
 }
 
 test "the smallest and the thinnest boards have puzzles" {
   (set, columns, rows) = each((1, 3, 2), (1, 1, 6), (6, 56, 1), (6, 2, 28), (6, 14, 4))
   board = Board(set, Shape { outer: Extent { columns, rows } })
-  made = make(board, 1) else panic("no puzzle was found")
+  made = make(board, :easy, 1) else panic("no puzzle was found")
   expect model.all_answers(numbers_of(board, made), set) == [key_of(made)]
 }
 
 test "a seed always gives the same puzzle, and another seed gives another" {
   board = usual_board(6, false)
-  expect make(board, 7)?.grid == make(board, 7)?.grid
-  expect make(board, 7)?.grid != make(board, 8)?.grid
+  expect make(board, :easy, 7)?.grid == make(board, :easy, 7)?.grid
+  expect make(board, :easy, 7)?.grid != make(board, :easy, 8)?.grid
 }

@@ -77,6 +77,32 @@ fn completions(
   answers
 }
 
+fn clash(numbers: Numbers, one: Spot, other: Spot) -> Bool {
+  touches(one, other.0) or touches(one, other.1) or pair_at(numbers, one) == pair_at(numbers, other)
+}
+
+// Lists the spots that are left for each square, and for each domino of the set.
+fn options(numbers: Numbers, highest: Int, open: [Spot]) -> List<List<Spot>> {
+  squares_of(numbers).map(square => open.filter(spot => touches(spot, square)))
+    + whole_set(highest).map(pair => open.filter(spot => pair_at(numbers, spot) == pair))
+}
+
+// Whether it's enough to lay each domino that's the only one for a square or a pair. With
+// `looks_ahead`, a spot is also ruled out if it clashes with all that a square or a pair has left.
+pub fn is_settled(numbers: Numbers, highest: Int, looks_ahead: Bool) -> Bool {
+  var open = all_spots(numbers)
+  loop {
+    size_before = open.size
+    for left in options(numbers, highest, open) {
+      if left.size == 1 or looks_ahead {
+        open.retain(spot => left.has(spot) or not left.all(other => clash(numbers, spot, other)))
+      }
+    }
+
+    if open.size == size_before { return open.size == whole_set(highest).size }
+  }
+}
+
 expect all_answers([[0, 0, 1], [0, 1, 1]], 1).size == 3
 expect all_answers([[0, 0, 0], [1, 1, 1]], 1).size == 2
 expect all_answers([[0, 1, 0], [1, 0, 1]], 1).size == 0

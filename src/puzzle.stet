@@ -1,4 +1,5 @@
 // A finished puzzle. Only one that has passed its checks can be made, so only those are printed.
+import ./grade { Grade, grade_of }
 import ./grid { Grid, is_answer }
 import ./reasoning { Step, places_left }
 import ./shapes { Place }
@@ -7,6 +8,7 @@ pub type Puzzle {
   pub readonly grid: Grid,
   pub readonly key: List<Place>,
   pub readonly steps: List<Step>,
+  pub readonly grade: Grade,
 }
   // The key covers the board, and has each domino of the set exactly once.
   claim is_answer(@grid, @key)
@@ -18,8 +20,10 @@ pub type Puzzle {
 
   // The steps hold, and leave nothing but the key.
   claim places_left(@grid, @steps) == @key
+  claim grade_of(@steps) == @grade
 
-// Returns none unless the steps lead from the bare numbers to an answer.
+// Returns none unless the steps lead from the bare numbers to an answer, and some grade allows
+// them.
 pub fn Puzzle.check(take grid: Grid, take steps: List<Step>) -> Puzzle? {
   claim if result is some(puzzle) {
     identical(puzzle.grid, old grid) and puzzle.steps == old steps
@@ -27,5 +31,6 @@ pub fn Puzzle.check(take grid: Grid, take steps: List<Step>) -> Puzzle? {
 
   key = try places_left(grid, steps)
   if not grid.is_solved_by(key) { return none }
-  Puzzle { grid, key, steps }
+  grade = try grade_of(steps)
+  Puzzle { grid, key, steps, grade }
 }

@@ -1,20 +1,28 @@
 // Solves a puzzle as a person would, and records the steps. The maker runs this on each arrangement
 // that it tries, so it works on indexes: a place is its position in the board's links, and a need
 // is a square's position, or comes after those if it's a tile.
-import ./board { Board }
-import ./reasoning { Forced, Need, Step }
+import ./board { Board, Link }
+import ./grade { Grade }
+import ./reasoning { DeadEnd, Forced, Need, Step }
 import ./tiles { Pips, Tile }
 
 // How far reasoning got. `unsettled` lists the squares that it left without a domino.
 pub data Attempt { steps: List<Step>, unsettled: List<Int> }
 
-// `numbers` has a number for each of the board's squares.
-pub fn solve(board: Board, numbers: [Pips]) -> Attempt {
+// `numbers` has a number for each of the board's squares. It always takes the easiest step that
+// there is, so its hardest step is one that nobody could have done without.
+pub fn solve(board: Board, numbers: [Pips], limit: Grade) -> Attempt {
   var pad = Pad(board, numbers), steps = List<Step>()
-  while pad.find_forced() is some(need) {
-    place = pad.open[need][0]
-    steps.push(:lay(Forced { need: pad.names[need], place: board.links[place].place }))
-    pad.lay(place)
+  loop {
+    if pad.find_forced() is some(need) {
+      place = pad.open[need][0]
+      steps.push(:lay(Forced { need: pad.names[need], place: pad.links[place].place }))
+      pad.lay(place)
+    } else {
+      (place, dead_end) = pad.find_dead_end(limit.lookahead) else break
+      steps.push(:rule_out(dead_end))
+      pad.close(place)
+    }
   }
 
   var unsettled = List<Int>()
@@ -27,6 +35,7 @@ pub fn solve(board: Board, numbers: [Pips]) -> Attempt {
 
 // A solver's pencil marks.
 type Pad {
+  links: [Link],
   names: List<Need>,
   needs: List<[Int; 3]>,  // For each place, its two squares and its tile.
   open: List<List<Int>>,  // For each need, the places that could still meet it.
@@ -48,7 +57,7 @@ fn Pad.new(board: Board, numbers: [Pips]) -> Pad {
   }
 
   is_met = List.filled(names.size, false)
-  Pad { names, needs, open, is_met }
+  Pad { links: board.links, names, needs, open, is_met }
 }
 
 // Squares come first, since one that's hemmed in is easier to spot than a unique pair.
@@ -69,4 +78,54 @@ fn Pad.lay(edit self, place: Int) {
 
 fn Pad.close(edit self, place: Int) {
   for need in @needs[place] { @open[need].retain(other => other != place) }
+}
+
+// Finds a place to rule out, by picturing as few dominoes as it can.
+fn Pad.find_dead_end(self, max_lookahead: Int) -> (Int, DeadEnd)? {
+  for lookahead in 1..=max_lookahead {
+    for place, link in @links {
+      if @is_met[link.first] or not @open[link.first].has(place) { continue }
+      if @follow([place], [], lookahead) is some(dead_end) { return (place, dead_end) }
+    }
+  }
+
+  none
+}
+
+// Pictures dominoes at these places, of which all but the first are forced as `chain` says, and
+// looks for a need that the latest one strands. Each forced domino has to be a consequence of the
+// one just before it, so that a person can follow the line of thought.
+fn Pad.follow(self, pictured: [Int], chain: [Forced], lookahead: Int) -> DeadEnd? {
+  for need in @disturbed_by(pictured[pictured.size - 1]) {
+    if pictured.any(place => @needs[place].has(need)) { continue }
+
+    left = @open[need].filter(place => not pictured.any(laid => @share_a_need(laid, place)))
+    if left.is_empty() {
+      return DeadEnd { place: @links[pictured[0]].place, chain, stranded: @names[need] }
+    }
+
+    if left is [only] and pictured.size < lookahead {
+      forced = Forced { need: @names[need], place: @links[only].place }
+      found = @follow(pictured + [only], chain + [forced], lookahead)
+      if found is not none { return found }
+    }
+  }
+
+  none
+}
+
+// Lists the needs that would lose a place if a domino were laid at this one.
+fn Pad.disturbed_by(self, place: Int) -> List<Int> {
+  var disturbed = List<Int>()
+  for need in @needs[place] {
+    for rival in @open[need] {
+      for other_need in @needs[rival] { disturbed.push_unique(other_need) }
+    }
+  }
+
+  disturbed
+}
+
+fn Pad.share_a_need(self, one: Int, other: Int) -> Bool {
+  @needs[one].any(need => @needs[other].has(need))
 }

@@ -3,13 +3,13 @@ import ./grid { Grid }
 import ./puzzle { Puzzle }
 import ./samples { across, down, grid_of }
 
-fn attempt(grid: Grid) -> Attempt {
-  solve(Board(grid.set, standard_rectangle(grid.set)), grid.numbers.values())
+fn attempt(grid: Grid, limit: Grade) -> Attempt {
+  solve(Board(grid.set, standard_rectangle(grid.set)), grid.numbers.values(), limit)
 }
 
 test "unique pairs and stranded squares lead to the key" {
   grid = grid_of(2, "0011/2202/1120")
-  solved = attempt(grid)
+  solved = attempt(grid, :easy)
   expect solved.steps[0] == :lay(Forced { need: :tile(Tile.of(0, 0)), place: across(0, 0) })
   expect solved.steps[2] is :lay(Forced { need: :square(_), .. })
   expect solved.unsettled.is_empty()
@@ -18,5 +18,6 @@ test "unique pairs and stranded squares lead to the key" {
 }
 
 test "it doesn't guess between two answers" {
-  expect attempt(grid_of(1, "001/011")) == Attempt { steps: [], unsettled: [0, 1, 2, 3, 4, 5] }
+  expect attempt(grid_of(1, "001/011"), each(Grade.all))
+    == Attempt { steps: [], unsettled: [0, 1, 2, 3, 4, 5] }
 }
