@@ -2,6 +2,7 @@
 import random { Rng }
 import ./arrangement { Arrangement }
 import ./board { Board }
+import ./detours { remove_detours }
 import ./grade { Grade, grade_of }
 import ./puzzle { Puzzle }
 import ./solver { Attempt }
@@ -21,8 +22,14 @@ pub fn make(board: Board, grade: Grade, seed: Int) -> Puzzle? {
     (laid, attempt) = search(board, grade, edit rng)
     if not attempt.unsettled.is_empty() or grade_of(attempt.steps) != grade { continue }
 
-    return Puzzle.check(laid.grid(board), attempt.steps)
+    grid = laid.grid(board)
+    made = Puzzle.check(grid, remove_detours(grid, attempt.steps))
       else panic("the solver's steps lead to an answer")
+    if made.grade != grade {
+      panic("no easier step could stand in for the solver's hardest")
+    }
+
+    return made
   }
 
   none

@@ -47,6 +47,16 @@ test "no easier reasoning would do" (set: SmallSet, is_frame: Bool, grade: Grade
   expect model.is_settled(numbers, set, looks_ahead: true) == (grade != :hard)
 }
 
+test "the reasoning has no step that could be left out" (set: SmallSet, grade: Grade, seed: u32) {
+  set_time_limit(120s)
+  made = make(usual_board(set, false), grade, seed) else panic("no puzzle was found")
+  for at, step in made.steps {
+    if step is :rule_out(_) {
+      expect Puzzle.check(made.grid, made.steps[..at] + made.steps[at + 1..]) is none
+    }
+  }
+}
+
 test "double-two and double-three have easy puzzles" (is_frame: Bool, seed: u32) {
   set = each(2, 3)
   board = usual_board(set, is_frame)

@@ -22,7 +22,7 @@ fn is_real(grid: Grid, need: Need) -> Bool {
   }
 }
 
-fn meets(grid: Grid, place: Place, need: Need) -> Bool {
+pub fn meets(grid: Grid, place: Place, need: Need) -> Bool {
   match need {
     :square(square) => place.covers(square)
     :tile(tile) => grid.tile_at(place) == tile
@@ -30,7 +30,7 @@ fn meets(grid: Grid, place: Place, need: Need) -> Bool {
 }
 
 // Whether two different places share a square, or would hold the same domino.
-fn are_rivals(grid: Grid, one: Place, other: Place) -> Bool {
+pub fn are_rivals(grid: Grid, one: Place, other: Place) -> Bool {
   one != other
     and (other.covers(one.first)
       or other.covers(one.second)
