@@ -19,6 +19,7 @@ data Options {
   size: Extent?,         // the board's columns and rows, such as 8x7
   hole: Extent?,         // the hole's columns and rows, for a frame of that size
   seed: u32?,            // the puzzle's number, to make the same one again
+  explain: Bool,         // print the key too, and the steps that lead to it
 }
   where hole is none or size is not none, "--hole needs --size",
     not frame or size is none or hole is not none, "--frame with --size needs --hole"
@@ -52,8 +53,15 @@ fn run(options: Options) {
     "found no {options.grade} puzzle for the {shape}. Try an easier grade, or a larger or wider board"
   )
 
-  Console.print("Puzzle {seed}: {made.grade}, {set_name(options.set)} set, {shape}\n")
-  Console.print(plain_text.numbers(made, shape.outer).trim_end())
+  var paragraphs: List<Text> = [
+    "Puzzle {seed}: {made.grade}, {set_name(options.set)} set, {shape}\n",
+    plain_text.numbers(made, shape.outer),
+  ]
+  if options.explain {
+    paragraphs += [plain_text.key(made, shape.outer), plain_text.steps(made)]
+  }
+
+  Console.print(paragraphs.join("\n").trim_end())
 }
 
 fn report_error(exit_code: u8, message: Str) -> u8 {

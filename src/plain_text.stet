@@ -1,6 +1,7 @@
 // A puzzle as text, for the terminal.
 import ./puzzle { Puzzle }
-import ./shapes { Extent, Square }
+import ./shapes { Coordinate, Extent, Place, Square }
+import ./wording { describe_step }
 
 // The numbers alone, in rows and columns.
 pub fn numbers(puzzle: Puzzle, outer: Extent) -> Text {
@@ -15,6 +16,45 @@ pub fn numbers(puzzle: Puzzle, outer: Extent) -> Text {
   }
 
   text
+}
+
+// The numbers with their borders restored.
+pub fn key(puzzle: Puzzle, outer: Extent) -> Text {
+  width = "{puzzle.grid.set}".size
+  var text = ""
+  for row in 0..=outer.rows {
+    var borders = "", cells = ""
+    for column in 0..=outer.columns {
+      here = domino_at(puzzle, row, column)
+      above = domino_at(puzzle, row - 1, column)
+      left = domino_at(puzzle, row, column - 1)
+      is_corner = [above, left, domino_at(puzzle, row - 1, column - 1)].any(other => other != here)
+
+      borders.add(if is_corner { "+" } else { " " })
+      borders.add((if here != above { "-" } else { " " }).repeat(width + 2))
+      cells.add(if here != left { "|" } else { " " })
+      number = if here is none { "" } else { label(puzzle, Square { row, column }) }
+      cells.add(" {number.pad_start(width)} ")
+    }
+
+    text.add("{borders.trim_end()}\n")
+    if row < outer.rows { text.add("{cells.trim_end()}\n") }
+  }
+
+  text
+}
+
+// The reasoning, with a numbered line for each step.
+pub fn steps(puzzle: Puzzle) -> Text {
+  var text = ""
+  for at, step in puzzle.steps { text.add("{at + 1}. {describe_step(puzzle.grid, step)}\n") }
+  text
+}
+
+// Returns the key's domino at a position, or none if that's in the hole or beyond the edge.
+fn domino_at(puzzle: Puzzle, row: Int, column: Int) -> Place? {
+  square = Square { row: try Coordinate.of(row), column: try Coordinate.of(column) }
+  puzzle.key.first_where(place => place.covers(square))
 }
 
 fn label(puzzle: Puzzle, square: Square) -> Text {
