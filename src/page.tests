@@ -1,0 +1,25 @@
+import ./board { standard_frame, standard_rectangle }
+
+fn paper_for(set: DominoSet, paper: Paper) -> Text {
+  plan(set, standard_rectangle(set).outer, paper).paper_size(paper)
+}
+
+test "sets up to double-nine fit ordinary paper, as a rectangle or a frame" {
+  set = each(2..=9)
+  paper = each(Paper.all)
+  frame = standard_frame(set) else panic("the set has a frame")
+  expect plan(set, each(frame, standard_rectangle(set)).outer, paper).width == paper.width
+}
+
+test "larger sets get larger paper" {
+  expect paper_for(6, :letter) == "8.5 x 11 inch" and paper_for(6, :a4) == "210 x 297 mm"
+  expect paper_for(12, :letter) == "11 x 17 inch" and paper_for(12, :a4) == "297 x 420 mm"
+}
+
+test "the usual puzzle's numbers are over 30 points" {
+  expect plan(6, standard_rectangle(6).outer, each(Paper.all)).board_font() > 30
+}
+
+test "every board finds some paper" (set: DominoSet, outer: Extent, paper: Paper) {
+  expect plan(set, outer, paper).square >= 30
+}
