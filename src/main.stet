@@ -4,8 +4,10 @@ import system
 import ./board { Board }
 import ./grade { Grade }
 import ./maker
+import ./page { Paper }
 import ./plain_text
 import ./shapes { Extent, Shape }
+import ./sheet { Pages }
 import ./tiles { DominoSet, set_name }
 
 // A random seed has at most six digits, so that it's easy to read out and to type.
@@ -13,13 +15,16 @@ const random_seeds = 1_000_000
 
 // Makes a puzzle: a full set of dominoes with the borders erased.
 data Options {
-  set: DominoSet = 6,    // the highest number on a domino
-  grade: Grade = :easy,  // the reasoning that it takes
-  frame: Bool,           // leave a hole in the middle of the board
-  size: Extent?,         // the board's columns and rows, such as 8x7
-  hole: Extent?,         // the hole's columns and rows, for a frame of that size
-  seed: u32?,            // the puzzle's number, to make the same one again
-  explain: Bool,         // print the key too, and the steps that lead to it
+  set: DominoSet = 6,      // the highest number on a domino
+  grade: Grade = :easy,    // the reasoning that it takes
+  frame: Bool,             // leave a hole in the middle of the board
+  size: Extent?,           // the board's columns and rows, such as 8x7
+  hole: Extent?,           // the hole's columns and rows, for a frame of that size
+  seed: u32?,              // the puzzle's number, to make the same one again
+  explain: Bool,           // print the key too, and the steps that lead to it
+  out: cli.File?,          // save the large-print sheet there, as SVG
+  pages: Pages = :both,    // which pages of the sheet to save
+  paper: Paper = :letter,  // the paper to fit the sheet to
 }
   where hole is none or size is not none, "--hole needs --size",
     not frame or size is none or hole is not none, "--frame with --size needs --hole"
@@ -29,11 +34,14 @@ Options is cli.Cli {
   grade as "--grade",
   size as "--size CxR",
   hole as "--hole CxR",
-  seed as "--seed N"
+  seed as "--seed N",
+  out as "-o --out FILE",
+  pages as "--pages",
+  paper as "--paper"
 }
 
-// Why a run made no puzzle, in words for the user.
-type Failure = refused(Text) | gave_up(Text)
+// Why a run failed, in words for the user.
+type Failure = refused(Text) | gave_up(Text) | not_saved(Text)
 
 fn choose_shape(options: Options) -> Shape {
   if options.size is some(outer) { return Shape { outer, hole: options.hole } }
@@ -61,6 +69,13 @@ fn run(options: Options) {
     paragraphs += [plain_text.key(made, shape.outer), plain_text.steps(made)]
   }
 
+  if options.out is some(file) {
+    plan = page.plan(options.set, shape.outer, options.paper)
+    svg = sheet.draw(made, shape, plan, seed, options.pages)
+    io.save(file.path(), svg) catch e { fail Failure.not_saved("{e}") }
+    paragraphs.push("Saved {file.text()}, for {plan.paper_size(options.paper)} paper.")
+  }
+
   Console.print(paragraphs.join("\n").trim_end())
 }
 
@@ -74,6 +89,7 @@ fn main() -> u8 {
     return match failure {
       :gave_up(message) => report_error(1, message)
       :refused(message) => report_error(2, message)
+      :not_saved(message) => report_error(3, message)
     }
   }
 

@@ -1,5 +1,5 @@
 // These tests run the real main on a simulated machine.
-import server/scenarios { CommandResult, run_command }
+import server/scenarios { CommandResult, read_file, run_command }
 
 fn with_tool(scene: fn()) { scenarios.run(main, autostart: false, scene) }
 
@@ -104,5 +104,31 @@ test "--explain adds the key and the steps to the numbers" with scenarios {
     expect run_command("--set 2 --frame --seed 1") == CommandResult { stdout: puzzle }
     expect run_command("--set 2 --frame --seed 1 --explain")
       == CommandResult { stdout: puzzle + explanation }
+  })
+}
+
+test "--out saves the sheet, and says what paper it's for" with scenarios {
+  with_tool(() => {
+    numbers = run_command("--seed 5").stdout
+    expect run_command("--seed 5 --out a.svg")
+      == CommandResult { stdout: "{numbers}\nSaved a.svg, for 8.5 x 11 inch paper.\n" }
+    expect read_file("a.svg") is some(svg)
+      and svg.contains("puzzle 5")
+      and svg.contains("Answer Key")
+
+    expect run_command("--paper a4 --pages puzzle -o b.svg").stdout
+      .ends_with("210 x 297 mm paper.\n")
+    expect read_file("b.svg") is some(alone) and not alone.contains("Answer Key")
+  })
+}
+
+test "a refused board saves nothing, and a sheet that can't be saved is reported" with scenarios {
+  with_tool(() => {
+    expect run_command("--size 8x8 --out a.svg").exit_code == 2
+    expect read_file("a.svg") is none
+
+    result = run_command("--out missing/a.svg")
+    expect result.exit_code == 3 and result.stdout == ""
+    expect result.stderr.contains("no such file or folder")
   })
 }

@@ -48,6 +48,11 @@ fn all_spots(numbers: Numbers) -> List<Spot> {
   spots
 }
 
+// The numbers of each two neighboring squares.
+pub fn pairs(numbers: Numbers) -> List<(Int, Int)> {
+  all_spots(numbers).filter_map(spot => pair_at(numbers, spot))
+}
+
 fn touches(spot: Spot, square: (Int, Int)) -> Bool { spot.0 == square or spot.1 == square }
 
 // Tries every way to draw the borders, and returns those that use the whole set, each sorted.

@@ -19,18 +19,23 @@ pub const checklist_heading = 44
 // The room around each domino of the checklist.
 pub const tile_gap = 6
 
-const min_square = 30
+const min_square = 30  // Any smaller, and there's no room for a pencil between the numbers.
 const max_square = 72
 const max_half = 40
 
 // `square` is the side of a square on the board, and `half` of half a domino in the checklist.
-pub data Plan { width: Int, height: Int, square: Int, half: Int, tiles_per_row: Int }
-
-pub fn Plan.board_font(self) -> Int { @square * 5 / 8 }
-pub fn Plan.checklist_font(self) -> Int { max(@half * 2 / 3, min_font) }
+pub data Plan {
+  width: Int,
+  height: Int,
+  square: Int,
+  board_font: Int,
+  half: Int,
+  checklist_font: Int,
+  tiles_per_row: Int,
+}
 
 pub fn plan(set: DominoSet, outer: Extent, paper: Paper) -> Plan {
-  claim result.board_font() >= min_font and result.checklist_font() >= min_font
+  claim result.board_font >= 18 and result.checklist_font >= 18
   claim fits(result, set, outer)
 
   var width = paper.width, height = paper.height
@@ -55,9 +60,12 @@ pub spec fn fits(plan: Plan, set: DominoSet, outer: Extent) -> Bool {
 
 // Shrinks the checklist until the board is clearly the larger of the two, or it can't shrink more.
 fn plan_on(set: DominoSet, outer: Extent, width: Int, height: Int) -> Plan? {
-  claim if result is some(found) { found.square >= min_square and fits(found, set, outer) }
+  claim if result is some(found) {
+    found.board_font >= min_font and found.checklist_font >= min_font and fits(found, set, outer)
+  }
 
-  min_half = if set >= 10 { 28 } else { 24 }  // Two digits need more room.
+  has_two_digits = set >= 10
+  min_half = if has_two_digits { 28 } else { 24 }
   for half in reverse min_half..=max_half {
     tiles_per_row = (width - 2 * margin + tile_gap) / (2 * half + tile_gap)
     if tiles_per_row < 1 { continue }
@@ -65,8 +73,12 @@ fn plan_on(set: DominoSet, outer: Extent, width: Int, height: Int) -> Plan? {
     checklist_height = tile_count(set).ceil_div(tiles_per_row) * (half + tile_gap)
     board_height = height - margin - checklist_height - checklist_heading - header_bottom
     square = min(min((width - 2 * margin) / outer.columns, board_height / outer.rows), max_square)
-    if 2 * square >= 3 * half or (half == min_half and square >= min_square) {
-      return Plan { width, height, square, half, tiles_per_row }
+    if square < min_square { continue }
+
+    board_font = if has_two_digits { square * 9 / 16 } else { square * 5 / 8 }
+    if board_font >= min_font and (2 * square >= 3 * half or half == min_half) {
+      checklist_font = max(half * 2 / 3, min_font)
+      return Plan { width, height, square, board_font, half, checklist_font, tiles_per_row }
     }
   }
 

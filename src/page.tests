@@ -17,7 +17,7 @@ test "larger sets get larger paper" {
 }
 
 test "the usual puzzle's numbers are over 30 points" {
-  expect plan(6, standard_rectangle(6).outer, each(Paper.all)).board_font() > 30
+  expect plan(6, standard_rectangle(6).outer, each(Paper.all)).board_font > 30
 }
 
 test "every board finds some paper" (set: DominoSet, outer: Extent, paper: Paper) {

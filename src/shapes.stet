@@ -70,15 +70,21 @@ pub fn Shape.surrounds_hole(self) -> Bool {
   hole.columns + 2 <= @outer.columns and hole.rows + 2 <= @outer.rows
 }
 
+// Returns the top left square of a hole that this shape surrounds.
+pub fn Shape.hole_corner(self, hole: Extent) -> Square {
+  Square { row: (@outer.rows - hole.rows) / 2, column: (@outer.columns - hole.columns) / 2 }
+}
+
 fn Shape.is_in_hole(self, square: Square) -> Bool {
   hole = @hole else return false
-  left = (@outer.columns - hole.columns) / 2
-  top = (@outer.rows - hole.rows) / 2
+  Square { row: top, column: left } = @hole_corner(hole)
   left <= square.column < left + hole.columns and top <= square.row < top + hole.rows
 }
 
 // Lists the squares in reading order.
 pub fn Shape.squares(self) -> List<Square> {
+  require @surrounds_hole()
+
   var squares = List<Square>()
   for row in 0..@outer.rows {
     for column in 0..@outer.columns {

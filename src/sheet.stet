@@ -1,0 +1,207 @@
+// Draws the large-print sheet as SVG: a page with the puzzle and its checklist, and then the key.
+import markup
+import ./grade { Grade }
+import ./grid { Grid }
+import ./page { Plan, checklist_heading, header_bottom, margin, min_font, tile_gap }
+import ./puzzle { Puzzle }
+import ./reasoning { Forced }
+import ./shapes { Extent, Place, Shape, Square }
+import ./tiles { DominoSet, Tile, full_set, set_name }
+
+pub type Pages = both | puzzle | key
+
+const title_font = 30
+const line_height = 24
+
+// `seed` is printed on both pages, so that a loose key can be matched to its puzzle.
+pub fn draw(made: Puzzle, shape: Shape, plan: Plan, seed: Int, pages: Pages) -> Text {
+  caption = "{made.grade.title} · {set_name(made.grid.set)} set · puzzle {seed}"
+  var drawn = List<Html>()
+  if pages != :key {
+    drawn.push(puzzle_page(made.grid, shape, plan, caption, tip(made)))
+  }
+
+  if pages != :puzzle { drawn.push(key_page(made, shape.outer, plan, caption)) }
+
+  var stacked = List<Html>()
+  for at, content in drawn {
+    stacked.push("<g transform=\"translate(0 {at * plan.height})\">\n{content}</g>\n")
+  }
+
+  svg_file(plan.width, drawn.size * plan.height, "<title>{caption}</title>\n{stacked}")
+}
+
+// The style stops a browser from adding margins, which would shrink the print. An Html can't hold a
+// style inside an svg element, so this outer part is plain text, and takes no strings.
+fn svg_file(width: Int, height: Int, content: Html) -> Text {
+  """
+    <svg xmlns="http://www.w3.org/2000/svg" width="{width}pt" height="{height}pt" viewBox="0 0 {width} {height}" font-family="Arial, Helvetica, sans-serif" text-anchor="middle">
+    <style>@page \{ margin: 0 }</style>
+    <rect width="{width}" height="{height}" fill="white"></rect>
+    {content.xml()}</svg>
+
+    """
+}
+
+// This is given the grid and not the puzzle, so it can't show a border.
+fn puzzle_page(grid: Grid, shape: Shape, plan: Plan, caption: Str, advice: Str) -> Html {
+  heading = header(plan, "Find the Hidden Dominoes", caption, [
+    "Outline the numbers in pairs, across or down, so that",
+    "each domino in the list below appears exactly once.",
+    advice,
+  ])
+  area = board_area(plan, shape.outer)
+  board = Html.join([edges(area, shape), corner_dots(area, grid), numbers(area, grid, plan)])
+  list = checklist(grid.set, plan, area.y(shape.outer.rows))
+  "{heading}<g id=\"puzzle\">\n{board}</g>\n<g id=\"checklist\">\n{list}</g>\n"
+}
+
+// The key has the same size and position as the puzzle, to make them easy to compare.
+fn key_page(made: Puzzle, outer: Extent, plan: Plan, caption: Str) -> Html {
+  heading = header(plan, "Answer Key", caption, [
+    "This is the only way to draw the borders.",
+    reasoning_needed(made.grade),
+  ])
+  area = board_area(plan, outer)
+  borders = made.key.map(place => border(area, place))
+  "{heading}<g id=\"key\">\n{borders}{numbers(area, made.grid, plan)}</g>\n"
+}
+
+fn tip(made: Puzzle) -> Text {
+  if made.grade == :easy and made.steps.first() is some(:lay(Forced { need: :tile(tile), .. })) {
+    return "Start with the {tile}. It fits in only one place."
+  }
+
+  general_tip(made.grade)
+}
+
+table general_tip(grade: Grade) -> Str {
+  :easy   => "Tip: look for a number with only one partner left."
+  :medium => "Tip: rule out any pair that would strand a number."
+  :hard   => "Tip: picture a domino, and follow what it would force."
+}
+
+table reasoning_needed(grade: Grade) -> Str {
+  :easy   => "At every turn, some domino has only one way to go."
+  :medium => "To find it, you have to look one domino ahead."
+  :hard   => "To find it, you have to look two or three dominoes ahead."
+}
+
+fn header(plan: Plan, title: Str, caption: Str, lines: [Str]) -> Html {
+  center = plan.width / 2
+  var parts: List<Html> = [
+    bold_text(center, margin + 24, title_font, title),
+    bold_text(center, margin + 52, min_font, caption),
+  ]
+  for at, line in lines {
+    parts.push(text(center, margin + 82 + at * line_height, line))
+  }
+
+  Html.join(parts)
+}
+
+// Where the board's squares are on the page.
+type Area { left: Int, square: Int }
+
+fn board_area(plan: Plan, outer: Extent) -> Area {
+  Area { left: (plan.width - outer.columns * plan.square) / 2, square: plan.square }
+}
+
+fn Area.x(self, column: Int) -> Int { @left + column * @square }
+fn Area.y(self, row: Int) -> Int { header_bottom + row * @square }
+
+fn Area.outline(self, corner: Square, extent: Extent, fill: Str) -> Html {
+  """
+    <rect x="{@x(corner.column)}" y="{@y(corner.row)}" width="{extent.columns * @square}" height="{extent.rows * @square}" rx="6" fill="{fill}" stroke="black" stroke-width="3"></rect>
+
+    """
+}
+
+fn edges(area: Area, shape: Shape) -> Html {
+  outside = area.outline(Square { row: 0, column: 0 }, shape.outer, "none")
+  hole = shape.hole else return outside
+  Html.join([outside, area.outline(shape.hole_corner(hole), hole, "#e4e4e4")])
+}
+
+// A dot wherever four squares meet gives the pencil something to aim for.
+fn corner_dots(area: Area, grid: Grid) -> Html {
+  var dots = List<Html>()
+  for Square { row, column }, _ in grid.numbers {
+    if row == 0 or column == 0 { continue }
+    others = [(row - 1, column - 1), (row - 1, column), (row, column - 1)]
+    if others.all(((r, c)) => grid.numbers.has(Square { row: r, column: c })) {
+      dots.push(
+        "<circle cx=\"{area.x(column)}\" cy=\"{area.y(row)}\" r=\"2\" fill=\"#777\"></circle>\n"
+      )
+    }
+  }
+
+  Html.join(dots)
+}
+
+fn numbers(area: Area, grid: Grid, plan: Plan) -> Html {
+  Html.join(grid.numbers.map((square, pips) => {
+    number(area.x(square.column), area.y(square.row), area.square, plan.board_font, pips)
+  }))
+}
+
+fn border(area: Area, place: Place) -> Html {
+  inset = max(area.square / 16, 2)
+  left = area.x(place.first.column) + inset
+  top = area.y(place.first.row) + inset
+  right = area.x(place.second.column + 1) - inset
+  bottom = area.y(place.second.row + 1) - inset
+  """
+    <rect x="{left}" y="{top}" width="{right - left}" height="{bottom - top}" rx="{area.square / 5}" fill="#f0f0f0" stroke="black" stroke-width="2.5"></rect>
+
+    """
+}
+
+fn checklist(set: DominoSet, plan: Plan, top: Int) -> Html {
+  var parts: List<Html> = [
+    bold_text(
+      plan.width / 2,
+      top + checklist_heading - 12,
+      min_font,
+      "Cross off each domino as you find it",
+    ),
+  ]
+  all_tiles = full_set(set)
+  pitch = 2 * plan.half + tile_gap
+  left = (plan.width - min(plan.tiles_per_row, all_tiles.size) * pitch + tile_gap) / 2
+  for at, tile in all_tiles {
+    x = left + at % plan.tiles_per_row * pitch
+    y = top + checklist_heading + at / plan.tiles_per_row * (plan.half + tile_gap)
+    parts.push(listed_tile(x, y, plan, tile))
+  }
+
+  Html.join(parts)
+}
+
+// A double begins each number's run in the list, so shading it helps the eye to find its place.
+fn listed_tile(x: Int, y: Int, plan: Plan, tile: Tile) -> Html {
+  half = plan.half
+  fill = if tile.low == tile.high { "#e4e4e4" } else { "white" }
+  low = number(x, y, half, plan.checklist_font, tile.low)
+  high = number(x + half, y, half, plan.checklist_font, tile.high)
+  """
+    <rect x="{x}" y="{y}" width="{2 * half}" height="{half}" rx="{half / 6}" fill="{fill}" stroke="black" stroke-width="1.5"></rect>
+    <line x1="{x + half}" y1="{y + 4}" x2="{x + half}" y2="{y + half - 4}" stroke="black"></line>
+    {low}{high}
+    """
+}
+
+// Centers a number in a square. Digits are about 0.7 of their font's size tall.
+fn number(left: Int, top: Int, side: Int, font: Int, pips: Int) -> Html {
+  bold_text(left + side / 2, top + (10 * side + 7 * font + 10) / 20, font, "{pips}")
+}
+
+fn bold_text(x: Int, baseline: Int, font: Int, content: Str) -> Html {
+  require font >= min_font
+
+  "<text x=\"{x}\" y=\"{baseline}\" font-size=\"{font}\" font-weight=\"bold\">{content}</text>\n"
+}
+
+fn text(x: Int, baseline: Int, content: Str) -> Html {
+  "<text x=\"{x}\" y=\"{baseline}\" font-size=\"{min_font}\">{content}</text>\n"
+}
