@@ -1,5 +1,51 @@
 #!/bin/sh
-# Tries the built program, $PROGRAM. It runs in an empty folder.
+# Tries the built program, $PROGRAM, at its largest sizes. It runs in an empty folder.
 set -eu
 
-"$PROGRAM" --help | grep -q usage
+# Runs a command, saves what it prints in the files out and err, and checks its exit code.
+expect_exit() {
+  expected_code=$1
+  shift
+  code=0
+  "$@" > out 2> err || code=$?
+  if [ "$code" != "$expected_code" ]; then
+    echo "$*: expected exit code $expected_code, but got $code: $(cat err)"
+    exit 1
+  fi
+}
+
+expect_text() {
+  grep -qF -- "$2" "$1" || { echo "expected '$2' in $1, but got: $(cat "$1")"; exit 1; }
+}
+
+# In a double-eighteen set, each of the 19 numbers is on 20 halves.
+expect_largest_set() {
+  sed '1d; /^Saved/d' out | tr -s ' ' '\n' | grep . | sort -n | uniq -c | tr -s ' ' > counts
+  seq 0 18 | sed 's/^/ 20 /' | diff - counts
+}
+
+for grade in easy medium hard; do
+  for shape in "" --frame; do
+    expect_exit 0 "$PROGRAM" --set 18 --grade $grade $shape --seed 4294967295 --out sheet.svg
+    expect_text out "$grade, double-eighteen set"
+    expect_largest_set
+    expect_text sheet.svg "Answer Key"
+  done
+done
+
+# The longest board, and the widest frame.
+expect_exit 0 "$PROGRAM" --set 18 --size 380x1 --seed 1 --out sheet.svg
+expect_largest_set
+expect_exit 0 "$PROGRAM" --set 18 --size 96x96 --hole 94x94 --seed 1 --out sheet.svg
+expect_largest_set
+
+# That frame is one square thick, so it's either easy or ambiguous.
+expect_exit 1 "$PROGRAM" --set 18 --size 96x96 --hole 94x94 --grade hard --seed 1
+expect_text err "found no hard puzzle"
+
+expect_exit 2 "$PROGRAM" --set 18 --size 380x380 --out refused.svg
+expect_text err "can't be tiled"
+[ ! -e refused.svg ]
+
+expect_exit 0 "$PROGRAM" --help
+expect_text out usage
