@@ -48,22 +48,28 @@ fn random_tiling(board: Board, edit rng: Rng) -> List<Int> {
     if board.tiling.has(link.place) { join(edit partners, link.first, link.second) }
   }
 
-  for _ in 0..4 * size { slide_loop(edit partners, neighbors, edit rng) }
+  // The count varies, since on a thin frame each slide just swaps its two tilings.
+  for _ in 0..rng.between(4 * size, 5 * size) { slide_loop(edit partners, neighbors, edit rng) }
   partners
 }
 
-// Lifts a domino, and lets one of its two gaps wander, sliding dominoes aside, until it meets the
-// other. Unlike turning pairs of dominoes, this can go around a frame's hole, so it reaches every
-// tiling.
+// Wanders from domino to domino until it meets its own trail, and slides the loop that it found
+// along by one square. Unlike turning pairs of dominoes, this can go around a frame's hole, so it
+// reaches every tiling. It never visits a square twice, so it's quick on a board of any shape.
 fn slide_loop(edit partners: List<Int>, neighbors: [List<Int>], edit rng: Rng) {
-  var gap = rng.below(partners.size)
-  other_gap = partners[gap]
+  var trail = List<(Int, Int)>(), position = List<Int?>.filled(partners.size, none)
+  var square = rng.below(partners.size)
   loop {
-    next = rng.choice(neighbors[gap]) else panic("a square that was covered has a neighbor")
-    displaced = partners[next]
-    join(edit partners, gap, next)
-    if next == other_gap { return }
-    gap = displaced
+    if position[square] is some(start) {
+      for (one, other) in trail[start..] { join(edit partners, one, other) }
+      return
+    }
+
+    // At the end of a strip there's no way on, and nothing slides.
+    next = rng.choice(neighbors[square].filter(other => other != partners[square])) else return
+    position[square] = trail.size
+    trail.push((square, next))
+    square = partners[next]
   }
 }
 

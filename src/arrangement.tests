@@ -1,5 +1,5 @@
 import ./board { standard_frame, standard_rectangle }
-import ./shapes { Place }
+import ./shapes { Extent, Place, Shape }
 
 fn Arrangement.layout(self, board: Board) -> List<Place> {
   board.links.filter(link => @partners[link.first] == link.second).map(link => link.place)
@@ -27,4 +27,13 @@ test "every tiling turns up" {
   var rng = random.new(1), seen = Set<List<Int>>()
   for _ in 0..200 { seen.add(random_tiling(board, edit rng)) }
   expect seen.size == tiling_count
+}
+
+// A walk that has to find its way back to where it began can take hours on this board.
+test "a frame with long, thick sides and thin ends is shuffled promptly" (seed: u32) {
+  shape = Shape { outer: Extent { columns: 44, rows: 7 }, hole: Extent { columns: 42, rows: 3 } }
+  board = Board(12, shape)
+  var rng = random.new(seed)
+  laid = Arrangement.shuffled(board, edit rng)
+  expect laid.grid(board).is_solved_by(laid.layout(board))
 }

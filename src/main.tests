@@ -75,30 +75,30 @@ test "--explain adds the key and the steps to the numbers" with scenarios {
     puzzle = """
       Puzzle 1: easy, double-two set, 4x4 frame (2x2 hole)
 
-      2  0  2  2
-      2        1
-      1        0
-      1  0  0  1
+      0  1  1  1
+      2        2
+      2        0
+      2  0  1  0
 
       """
     explanation = """
 
       +---+---+---+---+
-      | 2 | 0   2 | 2 |
+      | 0 | 1   1 | 1 |
       +   +---+---+   +
-      | 2 |       | 1 |
+      | 2 |       | 2 |
       +---+       +---+
-      | 1 |       | 0 |
+      | 2 |       | 0 |
       +   +---+---+   +
-      | 1 | 0   0 | 1 |
+      | 2 | 0   1 | 0 |
       +---+---+---+---+
 
-      1. The 0-0 fits in only one place: row 4, columns 2 and 3.
-      2. The square at row 4, column 1 has one partner left: draw the 1-1 at rows 3 and 4, column 1.
-      3. The square at row 2, column 1 has one partner left: draw the 2-2 at rows 1 and 2, column 1.
-      4. The square at row 1, column 2 has one partner left: draw the 0-2 at row 1, columns 2 and 3.
-      5. The square at row 1, column 4 has one partner left: draw the 1-2 at rows 1 and 2, column 4.
-      6. The square at row 3, column 4 has one partner left: draw the 0-1 at rows 3 and 4, column 4.
+      1. The 0-0 fits in only one place: rows 3 and 4, column 4.
+      2. The square at row 2, column 4 has one partner left: draw the 1-2 at rows 1 and 2, column 4.
+      3. The square at row 1, column 3 has one partner left: draw the 1-1 at row 1, columns 2 and 3.
+      4. The square at row 1, column 1 has one partner left: draw the 0-2 at rows 1 and 2, column 1.
+      5. The square at row 3, column 1 has one partner left: draw the 2-2 at rows 3 and 4, column 1.
+      6. The square at row 4, column 2 has one partner left: draw the 0-1 at row 4, columns 2 and 3.
 
       """
     expect run_command("--set 2 --frame --seed 1") == CommandResult { stdout: puzzle }
