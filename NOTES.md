@@ -13,3 +13,13 @@
 5. A board that the set can't tile is refused before any numbers are placed, and any other is accepted.
 6. The puzzle's page gives no border away, and its checklist is the whole set.
 7. I can read it: nothing is printed smaller than 18 points, or off the page.
+
+## Other rules
+- A hole that can't be centered exactly lies half a square up or to the left.
+- A frame has at least one square on each side of its hole. Double-one is too small for a frame.
+- `--frame` alone chooses the frame. `--hole` needs `--size`, and implies `--frame`.
+- An easy sheet names a domino to start with, but not where it is. Other sheets give a general tip.
+- `--out` replaces a file that's already there, and the numbers are printed as well.
+- `--pages` and `--paper` only affect what `--out` saves.
+- Paper grows by doubling: letter, 11 x 17, 17 x 22 and so on, or A4, A3, A2 and so on.
+- The search gives up after a fixed amount of work, so exit code 1 doesn't mean that no such puzzle exists.
