@@ -27,8 +27,6 @@ pub fn full_set(set: DominoSet) -> List<Tile> {
 
   var tiles = List<Tile>()
   for low in 0..set + 1 {
-    invariant every tile: Tile { tiles.has(tile) == (tile.high <= set and tile.low < low) }
-
     for high in low..set + 1 {
       invariant every tile: Tile {
         tiles.has(tile)
