@@ -37,10 +37,11 @@ tiny or very thin boards.
 printed until it has passed this check:
 - The key covers every numbered square, and has each domino of the set exactly once.
 - There's no other way to draw the borders.
-- Each step of the reasoning follows from those before it, and together they leave only the key.
-- No step looks further ahead than the grade allows.
 
-Before any numbers are placed, a board is also checked to have the set's area and a tiling.
+**Checked on every run, by a check that's only tested:**
+- The board has the set's area and a tiling, before any numbers are placed.
+- Each step of the reasoning holds for the reason that it gives, and looks no further ahead than the
+  grade allows.
 
 **Proved:** the page's plan gives the board and the checklist numbers of at least 18 points, and room
 inside the margins.
@@ -48,6 +49,7 @@ inside the margins.
 **Only tested:**
 - No easier reasoning would solve a medium or a hard puzzle.
 - The squares are those of the shape that you asked for, and a shape that can be tiled is accepted.
+  Every shape up to double-seven is tried.
 - The search finds a puzzle.
 - The text and the SVG show the puzzle that was checked, and the SVG follows the plan. The tests read
   sheets back, and solve them by trying every layout.
