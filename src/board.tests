@@ -44,3 +44,11 @@ test "every set has a rectangle, and all but the smallest have a frame" {
 
 expect standard_rectangle(6) == rectangle(8, 7)
 expect standard_frame(6) == frame(9, 9, 5, 5)
+
+test "a hole that can't be centered lies up and to the left" {
+  expect frame(5, 5, 2, 2)
+      .squares()
+      .filter(square => 1 <= square.row <= 3)
+      .map(square => { (square.row, square.column) })
+    == [(1, 0), (1, 3), (1, 4), (2, 0), (2, 3), (2, 4), (3, 0), (3, 1), (3, 2), (3, 3), (3, 4)]
+}

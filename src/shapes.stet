@@ -70,8 +70,18 @@ pub fn Shape.surrounds_hole(self) -> Bool {
   hole.columns + 2 <= @outer.columns and hole.rows + 2 <= @outer.rows
 }
 
+// The frame is equally thick before and after the hole, or else it's one square thicker after it.
+pub spec fn is_centered(before: Int, hole: Int, outer: Int) -> Bool {
+  after = outer - before - hole
+  after == before or after == before + 1
+}
+
 // Returns the top left square of a hole that this shape surrounds.
 pub fn Shape.hole_corner(self, hole: Extent) -> Square {
+  require hole.columns <= @outer.columns and hole.rows <= @outer.rows
+  claim is_centered(result.row, hole.rows, @outer.rows)
+  claim is_centered(result.column, hole.columns, @outer.columns)
+
   Square { row: (@outer.rows - hole.rows) / 2, column: (@outer.columns - hole.columns) / 2 }
 }
 
