@@ -3,6 +3,7 @@
 import random { Rng }
 import ./board { Board }
 import ./grid { Grid }
+import ./shapes { Square }
 import ./tiles { Pips, full_set }
 
 // Both lists follow the order of the board's squares.
@@ -33,8 +34,16 @@ pub fn Arrangement.exchange(edit self, one: Int, other: Int) {
 }
 
 pub fn Arrangement.grid(self, board: Board) -> Grid {
+  claim result.set == board.set and result.fills(board.shape)
+
   var grid = Grid { set: board.set, numbers: Map() }
-  for at, square in board.squares { grid.numbers[square] = @numbers[at] }
+  for at, square in board.squares {
+    invariant grid.set == board.set
+    invariant every other: Square { grid.numbers.has(other) == board.squares[..at].has(other) }
+
+    grid.numbers[square] = @numbers[at]
+  }
+
   grid
 }
 

@@ -14,6 +14,7 @@ pub type Board {
   pub readonly links: List<Link>,
   pub readonly tiling: List<Place>,  // One way to cover it.
 }
+  claim every square: Square { @squares.has(square) == @shape.includes(square) }
   claim @squares.size == 2 * tile_count(@set)
   claim is_tiling(@squares, @tiling)
 
@@ -73,6 +74,8 @@ pub fn standard_rectangle(set: DominoSet) -> Shape {
 
 // Returns the best-looking frame that the set can tile, or none if the set is too small for one.
 pub fn standard_frame(set: DominoSet) -> Shape? {
+  claim if result is some(frame) { frame.hole is not none }
+
   area = 2 * tile_count(set)
   var frames = List<(Int, Shape)>()
 
@@ -80,6 +83,8 @@ pub fn standard_frame(set: DominoSet) -> Shape? {
   for columns in 3..=2 * (set + 2) {
     for rows in 3..=columns {
       for hole_rows in 1..rows - 1 {
+        invariant every scored in frames { scored.1.hole is not none }
+
         hole_area = columns * rows - area
         hole_columns = hole_area / hole_rows
         if hole_area % hole_rows != 0 or not 1 <= hole_columns <= columns - 2 { continue }

@@ -1,5 +1,5 @@
 // What the solver sees, and what counts as an answer.
-import ./shapes { Place, Square, is_tiling }
+import ./shapes { Place, Shape, Square, is_tiling }
 import ./tiles { DominoSet, Pips, Tile, full_set }
 
 // The numbers on a board, with no borders.
@@ -8,6 +8,11 @@ pub data Grid { set: DominoSet, numbers: Map<Square, Pips> }
 // Returns the domino that would lie at a place, or none if the place is off the board.
 pub fn Grid.tile_at(self, place: Place) -> Tile? {
   Tile.of(try @numbers.get(place.first), try @numbers.get(place.second))
+}
+
+// There's a number on each square of the shape, and nowhere else.
+pub spec fn Grid.fills(self, shape: Shape) -> Bool {
+  every square: Square { @numbers.has(square) == shape.includes(square) }
 }
 
 // The rules of the puzzle. Every domino lies on the board and belongs to the set, every square is

@@ -6,6 +6,7 @@ import ./grade { Grade }
 import ./maker
 import ./page { Paper }
 import ./plain_text
+import ./puzzle { Puzzle }
 import ./shapes { Extent, Shape }
 import ./sheet { Pages }
 import ./tiles { DominoSet, set_name }
@@ -43,7 +44,22 @@ Options is cli.Cli {
 // Why a run failed, in words for the user.
 type Failure = refused(Text) | gave_up(Text) | not_saved(Text)
 
+// With --size, that's the board. Otherwise, it has a hole just if --frame was given.
+spec fn is_shape_asked_for(options: Options, shape: Shape) -> Bool {
+  outer = options.size else return (shape.hole is not none) == options.frame
+  shape.outer == outer and shape.hole == options.hole
+}
+
+spec fn is_puzzle_asked_for(options: Options, shape: Shape, made: Puzzle) -> Bool {
+  is_shape_asked_for(options, shape)
+    and made.grid.fills(shape)
+    and made.grid.set == options.set
+    and made.grade == options.grade
+}
+
 fn choose_shape(options: Options) -> Shape {
+  claim if succeeds { is_shape_asked_for(options, result) }
+
   if options.size is some(outer) { return Shape { outer, hole: options.hole } }
   if not options.frame { return board.standard_rectangle(options.set) }
   board.standard_frame(options.set)
@@ -51,6 +67,18 @@ fn choose_shape(options: Options) -> Shape {
 }
 
 fn run(options: Options) {
+  // The numbers that are printed or drawn are those of the set, board and grade that were asked
+  // for.
+  claim before plain_text.numbers(made, outer) {
+    any choose_shape(_) returned shape {
+      outer == shape.outer and is_puzzle_asked_for(options, shape, made)
+    }
+  }
+
+  claim before sheet.draw(made, shape, plan, _, _) {
+    is_puzzle_asked_for(options, shape, made) and page.fits(plan, options.set, shape.outer)
+  }
+
   shape = choose_shape(options)
   empty = Board(options.set, shape) catch refusal {
     fail Failure.refused("the {shape} can't be tiled: {refusal}")

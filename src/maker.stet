@@ -16,6 +16,7 @@ const max_fruitless_exchanges_per_square = 2
 // Returns none if the search gives up.
 pub fn make(board: Board, grade: Grade, seed: Int) -> Puzzle? {
   claim if result is some(made) { made.grade == grade and made.grid.set == board.set }
+  claim if result is some(made) { made.grid.fills(board.shape) }
 
   var rng = random.new(seed)
   for _ in 0..max_squares_shuffled / board.squares.size {

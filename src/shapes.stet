@@ -91,13 +91,35 @@ fn Shape.is_in_hole(self, square: Square) -> Bool {
   left <= square.column < left + hole.columns and top <= square.row < top + hole.rows
 }
 
+// A shape's squares are those inside its outer edge, apart from the ones that its hole takes.
+pub spec fn Shape.includes(self, square: Square) -> Bool {
+  is_inside = square.row < @outer.rows and square.column < @outer.columns
+  hole = @hole else return is_inside
+  is_inside
+    and not (is_in_middle(square.row, hole.rows, @outer.rows)
+      and is_in_middle(square.column, hole.columns, @outer.columns))
+}
+
+// Whether a row or a column is among the `hole` that are nearest the middle. A tie goes to the one
+// that comes first.
+pub spec fn is_in_middle(at: Int, hole: Int, outer: Int) -> Bool {
+  -hole <= 2 * at + 1 - outer < hole
+}
+
 // Lists the squares in reading order.
 pub fn Shape.squares(self) -> List<Square> {
   require @surrounds_hole()
+  claim every square: Square { result.has(square) == @includes(square) }
 
   var squares = List<Square>()
   for row in 0..@outer.rows {
     for column in 0..@outer.columns {
+      invariant every other: Square {
+        squares.has(other)
+          == (@includes(other)
+            and (other.row < row or (other.row == row and other.column < column)))
+      }
+
       square = Square { row, column }
       if not @is_in_hole(square) { squares.push(square) }
     }
