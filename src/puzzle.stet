@@ -1,5 +1,5 @@
 // A finished puzzle. Only one that has passed its checks can be made, so only those are printed.
-import ./grade { Grade, grade_of }
+import ./grade { Grade, allows, grade_of }
 import ./grid { Grid, is_answer }
 import ./reasoning { Step, places_left }
 import ./shapes { Place }
@@ -21,6 +21,9 @@ pub type Puzzle {
   // The steps hold, and leave nothing but the key.
   claim places_left(@grid, @steps) == @key
   claim grade_of(@steps) == @grade
+
+  // No step looks further ahead than the grade promises.
+  claim @steps.all(step => allows(@grade, step))
 
 // Returns none unless the steps lead from the bare numbers to an answer, and some grade allows
 // them.
