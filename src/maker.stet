@@ -4,7 +4,10 @@ import ./arrangement { Arrangement }
 import ./board { Board }
 import ./detours { remove_detours }
 import ./grade { Grade, grade_of }
+import ./grid { Grid }
 import ./puzzle { Puzzle }
+import ./reasoning { Step, places_left }
+import ./shapes { Place }
 import ./solver { Attempt }
 
 // How long to search before giving up. These are counts and not times, so that a seed always gives
@@ -24,8 +27,9 @@ pub fn make(board: Board, grade: Grade, seed: Int) -> Puzzle? {
     if not attempt.unsettled.is_empty() or grade_of(attempt.steps) != grade { continue }
 
     grid = laid.grid(board)
-    made = Puzzle.check(grid, remove_detours(grid, attempt.steps))
-      else panic("the solver's steps lead to an answer")
+    impasse = find_impasse(grid, attempt.steps, grade)
+    made = Puzzle.check(grid, remove_detours(grid, attempt.steps), impasse)
+      else panic("the solver's steps lead to an answer, and easier ones don't")
     if made.grade != grade {
       panic("no easier step could stand in for the solver's hardest")
     }
@@ -34,6 +38,13 @@ pub fn make(board: Board, grade: Grade, seed: Int) -> Puzzle? {
   }
 
   none
+}
+
+// Returns the places that were open when the solver first needed this grade's reasoning. It always
+// takes the easiest step that there is, so anything easier is stuck there.
+fn find_impasse(grid: Grid, steps: [Step], grade: Grade) -> List<Place> {
+  at = steps.find_where(step => grade_of([step]) == grade) else panic("a step has this grade")
+  places_left(grid, steps[..at]) else panic("the solver's steps hold")
 }
 
 // Starts from a fresh shuffle, moves dominoes that the solver couldn't find, and keeps each move

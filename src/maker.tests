@@ -1,5 +1,6 @@
 import ./board { standard_frame, standard_rectangle }
 import ./model { Numbers, Spot }
+import ./reasoning { DeadEnd, Forced, Need }
 import ./shapes { Extent, Shape, Square }
 
 fn numbers_of(board: Board, made: Puzzle) -> Numbers {
@@ -52,7 +53,7 @@ test "the reasoning has no step that could be left out" (set: SmallSet, grade: G
   made = make(usual_board(set, false), grade, seed) else panic("no puzzle was found")
   for at, step in made.steps {
     if step is :rule_out(_) {
-      expect Puzzle.check(made.grid, made.steps[..at] + made.steps[at + 1..]) is none
+      expect places_left(made.grid, made.steps[..at] + made.steps[at + 1..]) != made.key
     }
   }
 }
@@ -81,4 +82,18 @@ test "a seed always gives the same puzzle, and another seed gives another" {
   board = usual_board(6, false)
   expect make(board, :easy, 7)?.grid == make(board, :easy, 7)?.grid
   expect make(board, :easy, 7)?.grid != make(board, :easy, 8)?.grid
+}
+
+test "a needlessly long what-if doesn't make a medium puzzle hard" (seed: u32) {
+  made = make(usual_board(4, false), :medium, seed) else panic("no puzzle was found")
+  impasse = find_impasse(made.grid, made.steps, :medium)
+
+  // Once the key is laid, any of its dominoes is forced, and any other place strands a square.
+  wrong = impasse.first_where(place => not made.key.has(place)) else panic("it's an impasse")
+  rival = made.key.first_where(place => place.covers(wrong.first)) else panic("the key covers it")
+  stranded = Need.square(if wrong.covers(rival.first) { rival.second } else { rival.first })
+  chain: List<Forced> = [Forced { need: stranded, place: rival }]
+  padded = made.steps + [:rule_out(DeadEnd { place: wrong, chain, stranded })]
+  expect places_left(made.grid, padded) == made.key and grade_of(padded) == :hard
+  expect Puzzle.check(made.grid, padded, impasse) is none
 }

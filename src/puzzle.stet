@@ -1,6 +1,7 @@
 // A finished puzzle. Only one that has passed its checks can be made, so only those are printed.
 import ./grade { Grade, allows, grade_of }
 import ./grid { Grid, is_answer }
+import ./impasse { is_impasse }
 import ./reasoning { Step, places_left }
 import ./shapes { Place }
 
@@ -25,9 +26,16 @@ pub type Puzzle {
   // No step looks further ahead than the grade promises.
   claim @steps.all(step => allows(@grade, step))
 
+  // No easier reasoning would do: whichever steps it takes, a wrong place is still open.
+  claim every easier: Grade, tried: List<Step> {
+    if Int(easier) < Int(@grade) and tried.all(step => allows(easier, step)) {
+      if places_left(@grid, tried) is some(left) { left.any(place => not @key.has(place)) }
+    }
+  }
+
 // Returns none unless the steps lead from the bare numbers to an answer, and some grade allows
-// them.
-pub fn Puzzle.check(take grid: Grid, take steps: List<Step>) -> Puzzle? {
+// them. Unless that's easy, `impasse` has to show where the grade below it gets stuck.
+pub fn Puzzle.check(take grid: Grid, take steps: List<Step>, impasse: [Place] = []) -> Puzzle? {
   claim if result is some(puzzle) {
     identical(puzzle.grid, old grid) and puzzle.steps == old steps
   }
@@ -35,5 +43,10 @@ pub fn Puzzle.check(take grid: Grid, take steps: List<Step>) -> Puzzle? {
   key = try places_left(grid, steps)
   if not grid.is_solved_by(key) { return none }
   grade = try grade_of(steps)
+  if grade != :easy {
+    if impasse.all(place => key.has(place)) { return none }
+    if not is_impasse(grid, impasse, looks_ahead: grade == :hard) { return none }
+  }
+
   Puzzle { grid, key, steps, grade }
 }

@@ -1,6 +1,6 @@
 import ./reasoning { DeadEnd, Forced, Need }
 import ./samples { across, down, grid_of }
-import ./shapes { Square }
+import ./shapes { Square, places_among }
 import ./tiles { Tile }
 
 fn tile(one: Int, other: Int) -> Need { :tile(Tile.of(one, other)) }
@@ -56,4 +56,18 @@ test "each link of a what-if has to be forced" {
 
   guess = Forced { need: square(0, 4), place: across(0, 3) }
   expect places_left(strip, [rule_out(across(0, 1), square(0, 5), [guess])]) is none
+}
+
+test "a needless what-if doesn't make an easy puzzle medium" {
+  padded = [rule_out(across(0, 1), square(0, 0))] + strip_steps
+  key = [across(0, 0), across(0, 2), across(0, 4)]
+  expect places_left(strip, padded) == key
+
+  // Try every impasse that could be offered, even with a place that's off the board.
+  var offered = List<Place>()
+  for place in places_among(strip.numbers.keys()) + [across(3, 3)] {
+    if each(false, true) { offered.push(place) }
+  }
+
+  expect Puzzle.check(strip, padded, offered) is none
 }

@@ -1,6 +1,7 @@
 // The steps that a person takes to solve a puzzle, and a check that they hold. The check is proved
 // never to rule out a domino of any answer, so the code that finds the steps needn't be trusted.
 import ./grid { Grid, is_answer }
+import ./impasse { forces_nothing, strands_nothing, blocks }
 import ./shapes { Place, Square, places_among }
 import ./tiles { Tile }
 
@@ -15,7 +16,7 @@ pub data DeadEnd { place: Place, chain: List<Forced>, stranded: Need }
 
 pub type Step = lay(Forced) | rule_out(DeadEnd)
 
-fn is_real(grid: Grid, need: Need) -> Bool {
+pub fn is_real(grid: Grid, need: Need) -> Bool {
   match need {
     :square(square) => grid.numbers.has(square)
     :tile(tile) => tile.high <= grid.set
@@ -49,6 +50,8 @@ fn after_laying(grid: Grid, open: [Place], laid: Place) -> List<Place> {
     }
   }
 
+  claim every place in open { are_rivals(grid, laid, place) or result.has(place) }
+
   open.filter(place => not are_rivals(grid, laid, place))
 }
 
@@ -57,6 +60,12 @@ fn after_forced(grid: Grid, open: [Place], forced: Forced) -> List<Place>? {
   claim every answer: List<Place> {
     if is_answer(grid, answer) and is_within(answer, open) and result is some(left) {
       is_within(answer, left)
+    }
+  }
+
+  claim every stuck: List<Place> {
+    if forces_nothing(grid, stuck) and is_within(stuck, open) and result is some(left) {
+      is_within(stuck, left)
     }
   }
 
@@ -72,8 +81,28 @@ fn is_dead_end(grid: Grid, open: [Place], dead_end: DeadEnd) -> Bool {
     }
   }
 
+  claim every stuck: List<Place> {
+    if result
+        and dead_end.chain.is_empty()
+        and strands_nothing(grid, stuck)
+        and is_within(stuck, open) {
+      not stuck.has(dead_end.place)
+    }
+  }
+
   var left = after_laying(grid, open, dead_end.place)
+  prove every stuck: List<Place> {
+    if strands_nothing(grid, stuck)
+        and is_within(stuck, open)
+        and stuck.has(dead_end.place)
+        and is_real(grid, dead_end.stranded) {
+      left.any(place => meets(grid, place, dead_end.stranded))
+    }
+  }
+
+  spec at_first = left
   for forced in dead_end.chain {
+    invariant if dead_end.chain.is_empty() { left == at_first }
     invariant every answer: List<Place> {
       if is_answer(grid, answer) and is_within(answer, open) and answer.has(dead_end.place) {
         is_within(answer, left)
@@ -81,6 +110,13 @@ fn is_dead_end(grid: Grid, open: [Place], dead_end: DeadEnd) -> Bool {
     }
 
     left = after_forced(grid, left, forced) else return false
+  }
+
+  // An answer has a domino for every need, so it can't lie within places that have none.
+  prove every answer: List<Place> {
+    if is_answer(grid, answer) and is_real(grid, dead_end.stranded) {
+      answer.any(place => meets(grid, place, dead_end.stranded))
+    }
   }
 
   is_real(grid, dead_end.stranded) and not left.any(place => meets(grid, place, dead_end.stranded))
@@ -93,8 +129,16 @@ pub fn places_left(grid: Grid, steps: [Step]) -> List<Place>? {
     if is_answer(grid, answer) and result is some(left) { is_within(answer, left) }
   }
 
+  claim every stuck: List<Place> {
+    if blocks(grid, stuck, steps) and result is some(left) { is_within(stuck, left) }
+  }
+
   var open = places_among(grid.numbers.keys())
   for step in steps {
+    invariant every stuck: List<Place> {
+      if blocks(grid, stuck, steps) { is_within(stuck, open) }
+    }
+
     invariant every answer: List<Place> {
       if is_answer(grid, answer) { is_within(answer, open) }
     }
