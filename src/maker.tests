@@ -1,22 +1,8 @@
 import ./board { standard_frame, standard_rectangle }
-import ./model { Numbers, Spot }
+import ./model
 import ./reasoning { DeadEnd, Forced, Need }
-import ./shapes { Extent, Shape, Square }
-
-fn numbers_of(board: Board, made: Puzzle) -> Numbers {
-  List.filled_by(board.shape.outer.rows, row => {
-    List.filled_by(board.shape.outer.columns, column => made.grid.numbers.get(Square {
-      row,
-      column,
-    }))
-  })
-}
-
-fn position(square: Square) -> (Int, Int) { (square.row, square.column) }
-
-fn key_of(made: Puzzle) -> List<Spot> {
-  made.key.map(place => (position(place.first), position(place.second))).sorted()
-}
+import ./samples { key_of, numbers_of }
+import ./shapes { Extent, Shape }
 
 fn usual_board(set: Int, is_frame: Bool) -> Board {
   if not is_frame { return Board(set, standard_rectangle(set)) }
@@ -36,14 +22,14 @@ test "trying every layout finds the key, and nothing else" (
   board = usual_board(set, is_frame)
   made = make(board, grade, seed) else panic("no puzzle was found")
   expect made.grid.numbers.keys() == board.squares
-  expect model.all_answers(numbers_of(board, made), set) == [key_of(made)]
+  expect model.all_answers(numbers_of(made, board.shape), set) == [key_of(made)]
 }
 
 test "no easier reasoning would do" (set: SmallSet, is_frame: Bool, grade: Grade, seed: u32) {
   set_time_limit(120s)
   board = usual_board(set, is_frame)
   made = make(board, grade, seed) else panic("no puzzle was found")
-  numbers = numbers_of(board, made)
+  numbers = numbers_of(made, board.shape)
   expect model.is_settled(numbers, set, looks_ahead: false) == (grade == :easy)
   expect model.is_settled(numbers, set, looks_ahead: true) == (grade != :hard)
 }
@@ -62,7 +48,7 @@ test "double-two and double-three have easy puzzles" (is_frame: Bool, seed: u32)
   set = each(2, 3)
   board = usual_board(set, is_frame)
   made = make(board, :easy, seed) else panic("no puzzle was found")
-  expect model.all_answers(numbers_of(board, made), set) == [key_of(made)]
+  expect model.all_answers(numbers_of(made, board.shape), set) == [key_of(made)]
 }
 
 test "it gives up on a grade that the board can't have" {
@@ -75,7 +61,7 @@ test "the smallest and the thinnest boards have puzzles" {
   (set, columns, rows) = each((1, 3, 2), (1, 1, 6), (6, 56, 1), (6, 2, 28), (6, 14, 4))
   board = Board(set, Shape { outer: Extent { columns, rows } })
   made = make(board, :easy, 1) else panic("no puzzle was found")
-  expect model.all_answers(numbers_of(board, made), set) == [key_of(made)]
+  expect model.all_answers(numbers_of(made, board.shape), set) == [key_of(made)]
 }
 
 test "a seed always gives the same puzzle, and another seed gives another" {

@@ -1,6 +1,11 @@
-// Helpers for writing grids and layouts in tests.
+// Helpers for writing grids, layouts and puzzles in tests.
+import ./board { Board, standard_frame, standard_rectangle }
+import ./grade { Grade }
 import ./grid { Grid }
-import ./shapes { Place, Square }
+import ./maker
+import ./model { Numbers, Spot }
+import ./puzzle { Puzzle }
+import ./shapes { Place, Shape, Square }
 import ./tiles { DominoSet, Pips }
 
 // Reads rows of digits, with a slash between rows and a dot for a square in the hole.
@@ -22,3 +27,25 @@ pub fn across(row: Int, column: Int) -> Place {
 pub fn down(row: Int, column: Int) -> Place {
   Place { first: Square { row, column }, second: Square { row: row + 1, column } }
 }
+
+pub fn usual_shape(set: DominoSet, is_frame: Bool) -> Shape {
+  if is_frame and standard_frame(set) is some(frame) { frame } else { standard_rectangle(set) }
+}
+
+pub fn puzzle_for(set: DominoSet, shape: Shape, grade: Grade, seed: Int) -> Puzzle {
+  maker.make(Board(set, shape), grade, seed) else panic("no puzzle was found")
+}
+
+// A puzzle's numbers, in the model's terms.
+pub fn numbers_of(made: Puzzle, shape: Shape) -> Numbers {
+  List.filled_by(shape.outer.rows, row => {
+    List.filled_by(shape.outer.columns, column => made.grid.numbers.get(Square { row, column }))
+  })
+}
+
+// A puzzle's key, in the model's terms.
+pub fn key_of(made: Puzzle) -> List<Spot> {
+  made.key.map(place => (position(place.first), position(place.second))).sorted()
+}
+
+fn position(square: Square) -> (Int, Int) { (square.row, square.column) }

@@ -1,8 +1,8 @@
 // These tests read the drawn sheet back by where things are on it, as a person would.
-import ./board { Board, standard_frame, standard_rectangle }
-import ./maker
+import ./board { standard_rectangle }
 import ./model { Numbers, Spot }
 import ./page { Paper }
+import ./samples { key_of, numbers_of, puzzle_for, usual_shape }
 
 data Label { x: Int, y: Int, font: Int, content: Text }
 data Outline { x: Int, y: Int, width: Int, height: Int }
@@ -69,10 +69,6 @@ fn read_borders(svg: Str) -> List<Spot> {
   spots.sorted()
 }
 
-fn usual_shape(set: DominoSet, is_frame: Bool) -> Shape {
-  if is_frame and standard_frame(set) is some(frame) { frame } else { standard_rectangle(set) }
-}
-
 fn sheet_for(
   set: DominoSet,
   shape: Shape,
@@ -81,7 +77,7 @@ fn sheet_for(
   paper: Paper,
   pages: Pages,
 ) -> Text {
-  made = maker.make(Board(set, shape), grade, seed) else panic("no puzzle was found")
+  made = puzzle_for(set, shape, grade, seed)
   draw(made, shape, page.plan(set, shape.outer, paper), seed, pages)
 }
 
@@ -99,6 +95,18 @@ test "the printed numbers have one answer, and the printed key shows it" (
   printed = read_numbers(group(svg, "puzzle"), shape.outer)
   expect read_numbers(group(svg, "key"), shape.outer) == printed
   expect model.all_answers(printed, set) == [read_borders(group(svg, "key"))]
+}
+
+// Trying every layout is too slow for the large sets, but their puzzles have passed the same check.
+test "every set's sheet shows the puzzle that was checked, and its key" {
+  set_time_limit(120s)
+  set = each(1..=18)
+  shape = usual_shape(set, is_frame: each(false, true))
+  made = puzzle_for(set, shape, :easy, 1)
+  svg = draw(made, shape, page.plan(set, shape.outer, :letter), 1, :both)
+  expect read_numbers(group(svg, "puzzle"), shape.outer) == numbers_of(made, shape)
+  expect read_numbers(group(svg, "key"), shape.outer) == numbers_of(made, shape)
+  expect read_borders(group(svg, "key")) == key_of(made)
 }
 
 test "the domino that the tip names fits in only one place" (is_frame: Bool, seed: u32) {
