@@ -1,8 +1,4 @@
-fn rectangle(columns: Int, rows: Int) -> Shape { Shape { outer: Extent { columns, rows } } }
-
-fn frame(columns: Int, rows: Int, hole_columns: Int, hole_rows: Int) -> Shape {
-  Shape { ..rectangle(columns, rows), hole: Extent { columns: hole_columns, rows: hole_rows } }
-}
+import ./samples { frame, rectangle }
 
 test "each kind of bad shape is refused" {
   expect Board(6, rectangle(8, 8)) fails :wrong_area(6, 64)

@@ -5,7 +5,7 @@ import ./grid { Grid }
 import ./maker
 import ./model { Numbers, Spot }
 import ./puzzle { Puzzle }
-import ./shapes { Place, Shape, Square }
+import ./shapes { Extent, Place, Shape, Square }
 import ./tiles { DominoSet, Pips }
 
 // Reads rows of digits, with a slash between rows and a dot for a square in the hole.
@@ -26,6 +26,12 @@ pub fn across(row: Int, column: Int) -> Place {
 
 pub fn down(row: Int, column: Int) -> Place {
   Place { first: Square { row, column }, second: Square { row: row + 1, column } }
+}
+
+pub fn rectangle(columns: Int, rows: Int) -> Shape { Shape { outer: Extent { columns, rows } } }
+
+pub fn frame(columns: Int, rows: Int, hole_columns: Int, hole_rows: Int) -> Shape {
+  Shape { ..rectangle(columns, rows), hole: Extent { columns: hole_columns, rows: hole_rows } }
 }
 
 pub fn usual_shape(set: DominoSet, is_frame: Bool) -> Shape {

@@ -1,72 +1,10 @@
 // These tests read the drawn sheet back by where things are on it, as a person would.
 import ./board { standard_rectangle }
-import ./model { Numbers, Spot }
+import ./model
 import ./page { Paper }
-import ./samples { key_of, numbers_of, puzzle_for, usual_shape }
-
-data Label { x: Int, y: Int, font: Int, content: Text }
-data Outline { x: Int, y: Int, width: Int, height: Int }
-
-fn Outline.holds(self, label: Label) -> Bool {
-  @x < label.x < @x + @width and @y < label.y < @y + @height
-}
-
-fn between(text: Str, start: Str, end: Str) -> Text {
-  (_, rest) = text.cut_text(start)
-  (rest else panic("the text is there")).cut_text(end).0
-}
-
-fn attribute(line: Str, name: Str) -> Int {
-  between(line, " {name}=\"", "\"").to_int() else panic("it's a whole number")
-}
-
-fn group(svg: Str, id: Str) -> Text { between(svg, "<g id=\"{id}\">", "</g>") }
-
-fn labels(svg: Str) -> List<Label> {
-  svg.lines().filter(line => line.starts_with("<text ")).map(line => Label {
-    x: attribute(line, "x"),
-    y: attribute(line, "y"),
-    font: attribute(line, "font-size"),
-    content: between(line, ">", "<"),
-  })
-}
-
-fn outlines(svg: Str) -> List<Outline> {
-  svg.lines().filter(line => line.starts_with("<rect x=")).map(line => Outline {
-    x: attribute(line, "x"),
-    y: attribute(line, "y"),
-    width: attribute(line, "width"),
-    height: attribute(line, "height"),
-  })
-}
-
-// A label's row and column, among those that the labels line up in.
-fn position(among: [Label], label: Label) -> (Int, Int) {
-  rows_above = Set.of(among.map(other => other.y).filter(y => y < label.y))
-  columns_before = Set.of(among.map(other => other.x).filter(x => x < label.x))
-  (rows_above.size, columns_before.size)
-}
-
-fn read_numbers(svg: Str, outer: Extent) -> Numbers {
-  var rows: Numbers = List.filled(outer.rows, List<Int?>.filled(outer.columns, none))
-  printed = labels(svg)
-  for label in printed {
-    (row, column) = position(printed, label)
-    rows[row][column] = label.content.to_int()
-  }
-
-  rows
-}
-
-fn read_borders(svg: Str) -> List<Spot> {
-  printed = labels(svg)
-  var spots = List<Spot>()
-  for outline in outlines(svg) {
-    [one, other] = printed.filter(label => outline.holds(label)) else panic("it holds two numbers")
-    spots.push((position(printed, one), position(printed, other)))
-  }
-
-  spots.sorted()
+import ./samples { frame, key_of, numbers_of, puzzle_for, rectangle, usual_shape }
+import ./svg_reader {
+  between, expect_readable, group, labels, outlines, pages_of, read_borders, read_numbers,
 }
 
 fn sheet_for(
@@ -126,7 +64,7 @@ test "the puzzle's page has no borders but the board's edges" {
   expect not drawn.contains("<line") and not svg.contains("id=\"key\"")
 }
 
-test "the checklist is the whole set, and everything is large and inside the margins" {
+test "the checklist is the whole set" {
   set = each(1..=18)
   shape = usual_shape(set, each(false, true))
   svg = sheet_for(set, shape, :easy, 1, each(Paper.all), :puzzle)
@@ -135,13 +73,44 @@ test "the checklist is the whole set, and everything is large and inside the mar
   expect outlines(list).map(tile => {
     listed.filter(label => tile.holds(label)).map(label => label.content).join("-")
   }) == model.whole_set(set).map(((low, high)) => "{low}-{high}")
+}
 
-  paper = between(svg, "<rect", ">")
-  expect labels(svg).all(label => label.font >= 18)
-  for drawn in outlines(svg) {
-    expect drawn.x >= 36 and drawn.x + drawn.width <= attribute(paper, "width") - 36
-    expect drawn.y >= 36 and drawn.y + drawn.height <= attribute(paper, "height") - 36
+fn expect_readable_sheet(svg: Str) {
+  [front, back] = pages_of(svg) else panic("a sheet has two pages")
+  expect_readable(front)
+  expect_readable(back)
+
+  // No domino of the checklist or the key lies on another, or on the board.
+  board_edge = outlines(group(svg, "puzzle"))[0]
+  for apart in [[board_edge] + outlines(group(svg, "checklist")), outlines(group(svg, "key"))] {
+    expect apart.all(one => apart.count(other => other.overlaps(one)) == 1)
   }
+}
+
+test "every set's sheet is large print, inside the margins, with nothing in the way" {
+  set_time_limit(120s)
+  set = each(1..=18)
+  shape = usual_shape(set, is_frame: each(false, true))
+  expect_readable_sheet(sheet_for(set, shape, :easy, 1, each(Paper.all), :both))
+}
+
+test "each grade's words fit the page, with the longest puzzle number" {
+  set_time_limit(120s)
+  shape = standard_rectangle(7)
+  expect_readable_sheet(sheet_for(7, shape, each(Grade.all), 4_294_967_295, each(Paper.all), :both))
+}
+
+test "the widest, tallest and emptiest boards are readable too" {
+  set_time_limit(120s)
+  (set, shape) = each(
+    (1, rectangle(1, 6)),
+    (6, rectangle(28, 2)),
+    (6, rectangle(2, 28)),
+    (18, rectangle(380, 1)),
+    (18, rectangle(1, 380)),
+    (18, frame(96, 96, 94, 94)),
+  )
+  expect_readable_sheet(sheet_for(set, shape, :easy, 1, each(Paper.all), :both))
 }
 
 test "the key is on a page of its own" {

@@ -1,0 +1,156 @@
+// Reads a sheet back from its SVG, for tests.
+import ./model { Numbers, Spot }
+import ./shapes { Extent }
+
+pub data Label { x: Int, y: Int, font: Int, content: Text }
+pub data Outline { x: Int, y: Int, width: Int, height: Int }
+
+pub fn Outline.holds(self, label: Label) -> Bool {
+  @x < label.x < @x + @width and @y < label.y < @y + @height
+}
+
+pub fn between(text: Str, start: Str, end: Str) -> Text {
+  (_, rest) = text.cut_text(start)
+  (rest else panic("the text is there")).cut_text(end).0
+}
+
+pub fn attribute(line: Str, name: Str) -> Int {
+  between(line, " {name}=\"", "\"").to_int() else panic("it's a whole number")
+}
+
+pub fn group(svg: Str, id: Str) -> Text { between(svg, "<g id=\"{id}\">", "</g>") }
+
+pub fn labels(svg: Str) -> List<Label> {
+  svg.lines().filter(line => line.starts_with("<text ")).map(line => Label {
+    x: attribute(line, "x"),
+    y: attribute(line, "y"),
+    font: attribute(line, "font-size"),
+    content: between(line, ">", "<"),
+  })
+}
+
+pub fn outlines(svg: Str) -> List<Outline> {
+  svg.lines().filter(line => line.starts_with("<rect x=")).map(line => Outline {
+    x: attribute(line, "x"),
+    y: attribute(line, "y"),
+    width: attribute(line, "width"),
+    height: attribute(line, "height"),
+  })
+}
+
+// A label's row and column, among those that the labels line up in.
+fn position(among: [Label], label: Label) -> (Int, Int) {
+  rows_above = Set.of(among.map(other => other.y).filter(y => y < label.y))
+  columns_before = Set.of(among.map(other => other.x).filter(x => x < label.x))
+  (rows_above.size, columns_before.size)
+}
+
+pub fn read_numbers(svg: Str, outer: Extent) -> Numbers {
+  var rows: Numbers = List.filled(outer.rows, List<Int?>.filled(outer.columns, none))
+  printed = labels(svg)
+  for label in printed {
+    (row, column) = position(printed, label)
+    rows[row][column] = label.content.to_int()
+  }
+
+  rows
+}
+
+pub fn read_borders(svg: Str) -> List<Spot> {
+  printed = labels(svg)
+  var spots = List<Spot>()
+  for outline in outlines(svg) {
+    [one, other] = printed.filter(label => outline.holds(label)) else panic("it holds two numbers")
+    spots.push((position(printed, one), position(printed, other)))
+  }
+
+  spots.sorted()
+}
+
+// `top` is how far down the whole picture the page begins.
+pub data Page { top: Int, width: Int, height: Int, content: Text }
+
+// Cuts the picture into pages of equal height. Its units have to be points, and nothing else may be
+// moved or scaled, or what's read from a page wouldn't be what's printed.
+pub fn pages_of(svg: Str) -> List<Page> {
+  width = attribute(between(svg, "<rect", ">"), "width")
+  height = attribute(between(svg, "<rect", ">"), "height")
+  root = between(svg, "<svg", ">")
+  expect root.contains("width=\"{width}pt\" height=\"{height}pt\" viewBox=\"0 0 {width} {height}\"")
+  expect root.contains("font-family=\"Arial,") and root.contains("text-anchor=\"middle\"")
+
+  parts = svg.split_text("<g transform=\"translate(0 ").map(part => Text(part))[1..]
+  expect svg.count("transform") == parts.size and svg.count("text-anchor") == 1
+  parts.map(content => Page {
+    top: content.cut_text(")\">").0.to_int() else panic("it's a whole number"),
+    width,
+    height: height / parts.size,
+    content,
+  })
+}
+
+// Arial's widths, in thousandths of the font's size. They're for bold, which is never narrower.
+const letter_widths: List<(Int, Text)> = [
+  (278, "ijlI .,·"),
+  (333, "ft:-"),
+  (389, "r"),
+  (500, "z"),
+  (556, "aceksvxyJ0123456789"),
+  (611, "bdghnopquFLTZ"),
+  (667, "EPSVXY"),
+  (722, "ABCDHKNRU"),
+  (778, "wGOQ"),
+  (833, "M"),
+  (889, "m"),
+  (944, "W"),
+]
+
+fn letter_width(letter: Char) -> Int {
+  letter_widths.first_where(((_, letters)) => letters.contains("{letter}"))?.0
+    else panic("the table has this letter")
+}
+
+pub fn Label.is_number(self) -> Bool { @content.to_int() is not none }
+
+// The room that the ink takes. Only letters reach below the baseline.
+pub fn Label.ink(self) -> Outline {
+  half_width = (@content.char_list().sum(letter => letter_width(letter)) * @font).ceil_div(2000)
+  above = (73 * @font).ceil_div(100)
+  below = if @is_number() { 0 } else { (22 * @font).ceil_div(100) }
+  Outline { x: @x - half_width, y: @y - above, width: 2 * half_width, height: above + below }
+}
+
+pub fn Outline.surrounds(self, other: Outline) -> Bool {
+  @x <= other.x
+    and other.x + other.width <= @x + @width
+    and @y <= other.y
+    and other.y + other.height <= @y + @height
+}
+
+pub fn Outline.overlaps(self, other: Outline) -> Bool {
+  @x < other.x + other.width
+    and other.x < @x + @width
+    and @y < other.y + other.height
+    and other.y < @y + @height
+}
+
+// Everything is large print and half an inch from the paper's edge, and nothing is written over
+// anything else. A number lies inside an outline or outside it, and words lie outside them all.
+pub fn expect_readable(page: Page) {
+  printable = Outline { x: 36, y: 36, width: page.width - 72, height: page.height - 72 }
+  drawn = outlines(page.content)
+  expect drawn.all(outline => printable.surrounds(outline))
+
+  var inked = List<Outline>()
+  for label in labels(page.content) {
+    ink = label.ink()
+    expect label.font >= 18 and printable.surrounds(ink)
+    expect not inked.any(other => other.overlaps(ink))
+    expect drawn.all(
+      outline => not outline.overlaps(ink) or (label.is_number() and outline.surrounds(ink))
+    )
+    inked.push(ink)
+  }
+
+  expect inked.size == page.content.count("<text") and drawn.size == page.content.count("<rect")
+}
