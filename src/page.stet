@@ -47,12 +47,13 @@ pub fn plan(set: DominoSet, outer: Extent, paper: Paper) -> Plan {
   }
 }
 
-// The board and the checklist below it are inside the margins.
+// The board and the checklist below it are inside the margins, which are at least half an inch.
 pub spec fn fits(plan: Plan, set: DominoSet, outer: Extent) -> Bool {
   checklist_rows = tile_count(set).ceil_div(max(plan.tiles_per_row, 1))
   checklist_top = header_bottom + outer.rows * plan.square + checklist_heading
 
-  plan.tiles_per_row >= 1
+  margin >= 36
+    and plan.tiles_per_row >= 1
     and outer.columns * plan.square <= plan.width - 2 * margin
     and plan.tiles_per_row * (2 * plan.half + tile_gap) - tile_gap <= plan.width - 2 * margin
     and checklist_top + checklist_rows * (plan.half + tile_gap) <= plan.height - margin

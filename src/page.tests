@@ -23,3 +23,11 @@ test "the usual puzzle's numbers are over 30 points" {
 test "every board finds some paper" (set: DominoSet, outer: Extent, paper: Paper) {
   expect plan(set, outer, paper).square >= 30
 }
+
+test "paper grows by doubling" {
+  strips = [8, 20, 30, 50].map(columns => Extent { columns, rows: 1 })
+  expect strips.map(outer => plan(6, outer, :letter).paper_size(:letter))
+    == ["8.5 x 11 inch", "11 x 17 inch", "17 x 22 inch", "22 x 34 inch"]
+  expect strips[..3].map(outer => plan(6, outer, :a4).paper_size(:a4))
+    == ["210 x 297 mm", "297 x 420 mm", "420 x 594 mm"]
+}

@@ -122,3 +122,21 @@ test "the key is on a page of its own" {
   expect key.contains("height=\"792pt\"") and not key.contains("id=\"puzzle\"")
   expect group(key, "key") == group(both, "key")
 }
+
+test "on any paper, each page is what it would be alone, and the key begins where the puzzle ends" {
+  set_time_limit(120s)
+  (set, shape) = each((6, rectangle(8, 7)), (12, rectangle(14, 13)), (6, rectangle(56, 1)))
+  made = puzzle_for(set, shape, :easy, 1)
+  plan = page.plan(set, shape.outer, each(Paper.all))
+  [front, back] = pages_of(draw(made, shape, plan, 1, :both)) else panic("it has two pages")
+  expect (front.width, front.height) == (plan.width, plan.height)
+  expect front.top == 0 and back.top == plan.height
+
+  for (pages, within_both, id) in [(Pages.puzzle, front, "puzzle"), (Pages.key, back, "key")] {
+    [alone] = pages_of(draw(made, shape, plan, 1, pages)) else panic("it has one page")
+    expect (alone.top, alone.width, alone.height) == (0, plan.width, plan.height)
+    expect labels(alone.content) == labels(within_both.content)
+    expect outlines(alone.content) == outlines(within_both.content)
+    expect alone.content.contains("id=\"{id}\"")
+  }
+}
