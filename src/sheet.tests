@@ -4,7 +4,7 @@ import ./model
 import ./page { Paper }
 import ./samples { frame, key_of, numbers_of, puzzle_for, rectangle, usual_shape }
 import ./svg_reader {
-  between, expect_readable, group, labels, outlines, pages_of, read_borders, read_numbers,
+  Page, between, expect_readable, group, labels, outlines, pages_of, read_borders, read_numbers,
 }
 
 fn sheet_for(
@@ -139,4 +139,32 @@ test "on any paper, each page is what it would be alone, and the key begins wher
     expect outlines(alone.content) == outlines(within_both.content)
     expect alone.content.contains("id=\"{id}\"")
   }
+}
+
+fn words_on(printed: Page) -> List<Text> {
+  labels(printed.content).filter(label => not label.is_number()).map(label => label.content)
+}
+
+test "both pages give the puzzle's own grade, set and number, and words that suit the grade" {
+  (grade, title, advice, reasoning) = each(
+    (Grade.easy, "Easy", "Start with the ", "At every turn, some domino has only one way to go."),
+    (:medium, "Medium", "Tip: rule out any pair", "To find it, you have to look one domino ahead."),
+    (
+      :hard,
+      "Hard",
+      "Tip: picture a domino",
+      "To find it, you have to look two or three dominoes ahead.",
+    ),
+  )
+  (set, name, seed) = each((4, "double-four", 7), (5, "double-five", 123_456))
+  svg = sheet_for(set, standard_rectangle(set), grade, seed, :letter, :both)
+  [front, back] = pages_of(svg) else panic("it has two pages")
+  caption = "{title} · {name} set · puzzle {seed}"
+  expect between(svg, "<title>", "</title>") == caption
+  expect words_on(back)
+    == ["Answer Key", caption, "This is the only way to draw the borders.", reasoning]
+
+  words = words_on(front)
+  expect words.size == 6 and words[..2] == ["Find the Hidden Dominoes", caption]
+  expect words[4].starts_with(advice)
 }
