@@ -4,8 +4,7 @@ import ./grade { Grade }
 import ./grid { Grid }
 import ./page { Plan, checklist_heading, header_bottom, margin, min_font, tile_gap }
 import ./puzzle { Puzzle }
-import ./reasoning { Forced }
-import ./shapes { Extent, Place, Shape, Square }
+import ./shapes { Extent, Place, Shape, Square, places_among }
 import ./tiles { DominoSet, Tile, full_set, set_name }
 
 pub type Pages = both | puzzle | key
@@ -18,7 +17,7 @@ pub fn draw(made: Puzzle, shape: Shape, plan: Plan, seed: Int, pages: Pages) -> 
   caption = "{made.grade.title} · {set_name(made.grid.set)} set · puzzle {seed}"
   var drawn = List<Html>()
   if pages != :key {
-    drawn.push(puzzle_page(made.grid, shape, plan, caption, tip(made)))
+    drawn.push(puzzle_page(made.grid, shape, plan, caption, made.grade))
   }
 
   if pages != :puzzle { drawn.push(key_page(made, shape.outer, plan, caption)) }
@@ -44,11 +43,11 @@ fn svg_file(width: Int, height: Int, content: Html) -> Text {
 }
 
 // This is given the grid and not the puzzle, so it can't show a border.
-fn puzzle_page(grid: Grid, shape: Shape, plan: Plan, caption: Str, advice: Str) -> Html {
+fn puzzle_page(grid: Grid, shape: Shape, plan: Plan, caption: Str, grade: Grade) -> Html {
   heading = header(plan, "Find the Hidden Dominoes", caption, [
     "Outline the numbers in pairs, across or down, so that",
     "each domino in the list below appears exactly once.",
-    advice,
+    tip(grid, grade),
   ])
   area = board_area(plan, shape.outer)
   board = Html.join([edges(area, shape), corner_dots(area, grid), numbers(area, grid, plan)])
@@ -67,18 +66,22 @@ fn key_page(made: Puzzle, outer: Extent, plan: Plan, caption: Str) -> Html {
   "{heading}<g id=\"key\">\n{borders}{numbers(area, made.grid, plan)}</g>\n"
 }
 
-fn tip(made: Puzzle) -> Text {
-  if made.grade == :easy and made.steps.first() is some(:lay(Forced { need: :tile(tile), .. })) {
-    return "Start with the {tile}. It fits in only one place."
+fn tip(grid: Grid, grade: Grade) -> Text {
+  match grade {
+    :easy => "Start with the {unique_pair(grid)}. It fits in only one place."
+    :medium => "Tip: rule out any pair that would strand a number."
+    :hard => "Tip: picture a domino, and follow what it would force."
   }
-
-  general_tip(made.grade)
 }
 
-table general_tip(grade: Grade) -> Str {
-  :easy   => "Tip: look for a number with only one partner left."
-  :medium => "Tip: rule out any pair that would strand a number."
-  :hard   => "Tip: picture a domino, and follow what it would force."
+// An easy puzzle has to begin with a unique pair, unless it's a strip. And a strip has too few
+// places to give each domino two. Of several, this picks the one that the solver sees first.
+fn unique_pair(grid: Grid) -> Tile {
+  pairs = places_among(grid.numbers.keys()).filter_map(place => grid.tile_at(place))
+  pairs
+      .filter(tile => pairs.count(other => other == tile) == 1)
+      .min_by(tile => (tile.high, tile.low))
+    else panic("an easy puzzle has a unique pair")
 }
 
 table reasoning_needed(grade: Grade) -> Str {

@@ -47,8 +47,9 @@ test "every set's sheet shows the puzzle that was checked, and its key" {
   expect read_borders(group(svg, "key")) == key_of(made)
 }
 
-test "the domino that the tip names fits in only one place" (is_frame: Bool, seed: u32) {
-  shape = usual_shape(6, is_frame)
+// A strip is the one board where the solver begins at a square, and not with a unique pair.
+test "the domino that the tip names fits in only one place" (seed: u32) {
+  shape = each(usual_shape(6, false), usual_shape(6, true), rectangle(56, 1), rectangle(1, 56))
   svg = sheet_for(6, shape, :easy, seed, :letter, :puzzle)
   printed = read_numbers(group(svg, "puzzle"), shape.outer)
   named = between(svg, "Start with the ", ".")
