@@ -4,7 +4,8 @@ import ./model
 import ./page { Paper }
 import ./samples { frame, key_of, numbers_of, puzzle_for, rectangle, usual_shape }
 import ./svg_reader {
-  Page, between, expect_readable, group, labels, outlines, pages_of, read_borders, read_numbers,
+  Outline, Page, attribute, between, expect_readable, group, labels, outlines, pages_of,
+  read_borders, read_numbers,
 }
 
 fn sheet_for(
@@ -63,6 +64,62 @@ test "the puzzle's page has no borders but the board's edges" {
   expect outlines(drawn).map(edge => labels(drawn).count(label => edge.holds(label)))
     == if is_frame { [56, 0] } else { [56] }
   expect not drawn.contains("<line") and not svg.contains("id=\"key\"")
+}
+
+// Leaves out what may differ between two puzzles: each number's value, and the domino in the tip.
+fn without_numbers(svg: Str) -> List<Text> {
+  svg.lines().map(line => {
+    is_figure =
+      labels(line) is [label] and (label.is_number() or label.content.starts_with("Start"))
+    if is_figure { line.cut('>').0 } else { line }
+  })
+}
+
+test "two puzzles with different keys have the same page, apart from their numbers" (
+  is_frame: Bool,
+  grade: Grade,
+  seed: u32,
+) {
+  set_time_limit(120s)
+  shape = usual_shape(5, is_frame)
+  one = puzzle_for(5, shape, grade, seed)
+  var other = one, other_seed = 0
+  while key_of(other) == key_of(one) {
+    other = puzzle_for(5, shape, grade, other_seed)
+    other_seed += 1
+  }
+
+  plan = page.plan(5, shape.outer, :letter)
+  expect without_numbers(draw(one, shape, plan, 1, :puzzle))
+    == without_numbers(draw(other, shape, plan, 1, :puzzle))
+}
+
+test "the edges, the numbers and the dots of a frame lie on one grid" {
+  svg = sheet_for(5, frame(8, 6, 3, 2), :easy, 1, :letter, :puzzle)
+  drawn = group(svg, "puzzle")
+  [edge, hole] = outlines(drawn) else panic("a frame has two edges")
+  side = edge.width / 8
+  expect (edge.width, edge.height) == (8 * side, 6 * side)
+  expect hole
+    == Outline { x: edge.x + 2 * side, y: edge.y + 2 * side, width: 3 * side, height: 2 * side }
+
+  for label in labels(drawn) {
+    ink = label.ink()
+    expect (label.x - edge.x) % side == side / 2
+    expect ((ink.y + ink.height / 2 - edge.y) % side - side / 2).abs() <= 1
+  }
+
+  // There's a dot at each corner that isn't on an edge or in the hole.
+  var corners = List<(Int, Int)>()
+  for row in 1..6 {
+    for column in 1..8 {
+      if 2 <= row <= 4 and 2 <= column <= 5 { continue }
+      corners.push((edge.x + column * side, edge.y + row * side))
+    }
+  }
+
+  dots = drawn.lines().filter(line => line.starts_with("<circle "))
+  expect dots.map(dot => (attribute(dot, "cx"), attribute(dot, "cy"))) == corners
 }
 
 test "the checklist is the whole set" {
