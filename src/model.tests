@@ -22,7 +22,7 @@ fn squares_of(numbers: Numbers) -> List<(Int, Int)> {
 }
 
 // The sorted numbers at a spot, or none if it's off the board.
-fn pair_at(numbers: Numbers, spot: Spot) -> (Int, Int)? {
+pub fn pair_at(numbers: Numbers, spot: Spot) -> (Int, Int)? {
   one = try number_at(numbers, spot.0)
   other = try number_at(numbers, spot.1)
   (min(one, other), max(one, other))
@@ -37,7 +37,7 @@ pub fn whole_set(highest: Int) -> List<(Int, Int)> {
   pairs
 }
 
-fn all_spots(numbers: Numbers) -> List<Spot> {
+pub fn all_spots(numbers: Numbers) -> List<Spot> {
   var spots = List<Spot>()
   for (row, column) in squares_of(numbers) {
     for next in [(row, column + 1), (row + 1, column)] {
@@ -53,7 +53,7 @@ pub fn pairs(numbers: Numbers) -> List<(Int, Int)> {
   all_spots(numbers).filter_map(spot => pair_at(numbers, spot))
 }
 
-fn touches(spot: Spot, square: (Int, Int)) -> Bool { spot.0 == square or spot.1 == square }
+pub fn touches(spot: Spot, square: (Int, Int)) -> Bool { spot.0 == square or spot.1 == square }
 
 // Tries every way to draw the borders, and returns those that use the whole set, each sorted.
 pub fn all_answers(numbers: Numbers, highest: Int) -> List<List<Spot>> {
@@ -86,8 +86,13 @@ fn clash(numbers: Numbers, one: Spot, other: Spot) -> Bool {
   touches(one, other.0) or touches(one, other.1) or pair_at(numbers, one) == pair_at(numbers, other)
 }
 
+// The spots that stay open once a domino is laid at this one.
+pub fn after_laying(numbers: Numbers, open: [Spot], laid: Spot) -> List<Spot> {
+  open.filter(spot => spot == laid or not clash(numbers, laid, spot))
+}
+
 // Lists the spots that are left for each square, and for each domino of the set.
-fn options(numbers: Numbers, highest: Int, open: [Spot]) -> List<List<Spot>> {
+pub fn options(numbers: Numbers, highest: Int, open: [Spot]) -> List<List<Spot>> {
   squares_of(numbers).map(square => open.filter(spot => touches(spot, square)))
     + whole_set(highest).map(pair => open.filter(spot => pair_at(numbers, spot) == pair))
 }
