@@ -1,5 +1,7 @@
 // These tests run the real main on a simulated machine.
-import server/scenarios { CommandResult, read_file, run_command }
+import server/scenarios { CommandResult, read_file, run_command, write_file }
+import ./model
+import ./svg_reader { expect_readable, group, labels, pages_of, read_borders, read_numbers }
 
 fn with_tool(scene: fn()) { scenarios.run(main, autostart: false, scene) }
 
@@ -130,5 +132,57 @@ test "a refused board saves nothing, and a sheet that can't be saved is reported
     result = run_command("--out missing/a.svg")
     expect result.exit_code == 3 and result.stdout == ""
     expect result.stderr.contains("no such file or folder")
+  })
+}
+
+test "the saved sheet has the printed numbers, and fits the paper that's named" with scenarios {
+  (arguments, width, height, paper) = each(
+    ("--set 4 --grade hard --size 10x3", 612, 792, "8.5 x 11 inch"),
+    ("--set 5 --grade medium --size 8x6 --hole 3x2 --paper a4", 595, 842, "210 x 297 mm"),
+    ("--set 12", 792, 1224, "11 x 17 inch"),
+    ("--set 12 --paper a4", 842, 1190, "297 x 420 mm"),
+  )
+  with_tool(() => {
+    [_, numbers, saved] = run_command("{arguments} --seed 2 -o a.svg").stdout
+        .split_text("\n\n")
+        .map(part => Text(part))
+      else panic("it prints a heading, the numbers and what it saved")
+    expect saved == "Saved a.svg, for {paper} paper.\n"
+
+    svg = read_file("a.svg") else panic("it was saved")
+    expect labels(group(svg, "puzzle")).map(label => label.content)
+      == numbers.words().map(word => Text(word))
+    expect pages_of(svg).map(part => (part.top, part.width, part.height))
+      == [(0, width, height), (height, width, height)]
+    for part in pages_of(svg) { expect_readable(part) }
+  })
+}
+
+test "a frame with an off-center hole is saved with its one answer" with scenarios {
+  with_tool(() => {
+    expect run_command("--set 5 --size 8x6 --hole 3x2 --seed 2 -o a.svg").exit_code == 0
+    svg = read_file("a.svg") else panic("it was saved")
+    printed = read_numbers(group(svg, "puzzle"), Extent { columns: 8, rows: 6 })
+    expect printed.map(row => row.map(number => if number is none { "." } else { "#" }).join(""))
+      == ["########", "########", "##...###", "##...###", "########", "########"]
+    expect model.all_answers(printed, 5) == [read_borders(group(svg, "key"))]
+  })
+}
+
+test "--pages and --paper change nothing else, and --out replaces a file" with scenarios {
+  with_tool(() => {
+    plain = run_command("--seed 5")
+    expect run_command("--seed 5 --pages key --paper a4") == plain
+
+    write_file("a.svg", "an old sheet\n".repeat(10_000))
+    for name in ["a.svg", "b.svg"] {
+      expect run_command("--seed 5 --pages key --paper a4 -o {name}").stdout
+        .starts_with(plain.stdout)
+    }
+
+    expect read_file("a.svg") is some(svg)
+      and svg.contains("Answer Key")
+      and not svg.contains("Cross off")
+    expect read_file("a.svg") == read_file("b.svg")
   })
 }
