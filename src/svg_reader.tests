@@ -134,9 +134,35 @@ pub fn Outline.overlaps(self, other: Outline) -> Bool {
     and other.y < @y + @height
 }
 
+// Text is the default black, and outlines are black with a pale inside. What's drawn later lies on
+// top, so none may be filled in over text that's already there.
+fn expect_visible(page: Page) {
+  var inked = List<Outline>()
+  for line in page.content.lines() {
+    if labels(line) is [label] {
+      expect not line.contains("fill=")
+      inked.push(label.ink())
+    }
+
+    if outlines(line) is [outline] {
+      fill = between(line, " fill=\"", "\"")
+      expect line.contains(" stroke=\"black\"") and is_pale(fill)
+      expect fill == "none" or not inked.any(ink => ink.overlaps(outline))
+    }
+  }
+}
+
+fn is_pale(color: Str) -> Bool {
+  digits = color.strip_prefix("#") else return color == "none" or color == "white"
+  digits.size == 6
+    and digits.bytes.chunks(2).all(part => part.parse_digits(16) is some(level) and level >= 0xd0)
+}
+
 // Everything is large print and half an inch from the paper's edge, and nothing is written over
 // anything else. A number lies inside an outline or outside it, and words lie outside them all.
 pub fn expect_readable(page: Page) {
+  expect_visible(page)
+
   printable = Outline { x: 36, y: 36, width: page.width - 72, height: page.height - 72 }
   drawn = outlines(page.content)
   expect drawn.all(outline => printable.surrounds(outline))
