@@ -1,7 +1,9 @@
 // These tests run the real main on a simulated machine.
 import server/scenarios { CommandResult, read_file, run_command, write_file }
 import ./model
-import ./svg_reader { expect_readable, group, labels, pages_of, read_borders, read_numbers }
+import ./svg_reader {
+  between, expect_readable, group, labels, pages_of, read_borders, read_numbers,
+}
 
 fn with_tool(scene: fn()) { scenarios.run(main, autostart: false, scene) }
 
@@ -155,6 +157,15 @@ test "the saved sheet has the printed numbers, and fits the paper that's named" 
     expect pages_of(svg).map(part => (part.top, part.width, part.height))
       == [(0, width, height), (height, width, height)]
     for part in pages_of(svg) { expect_readable(part) }
+  })
+}
+
+test "the number on a sheet makes the same sheet again" with scenarios {
+  with_tool(() => {
+    expect run_command("{each("", "--seed 4294967295")} -o a.svg").exit_code == 0
+    svg = read_file("a.svg") else panic("it was saved")
+    expect run_command("--seed {between(svg, "· puzzle ", "<")} -o b.svg").exit_code == 0
+    expect read_file("b.svg") == svg
   })
 }
 

@@ -52,6 +52,7 @@ const number_words: List<Text> = [
 expect "{full_set(2)}" == "[0-0, 0-1, 0-2, 1-1, 1-2, 2-2]"
 expect [6, 9, 12, 18].map(set => tile_count(set)) == [28, 55, 91, 190]
 expect set_name(6) == "double-six" and set_name(max_pips) == "double-eighteen"
+expect [9, 12, 15].map(set => set_name(set)) == ["double-nine", "double-twelve", "double-fifteen"]
 
 test "a set has no tile twice" (set: DominoSet) {
   expect full_set(set).size == tile_count(set)
