@@ -38,7 +38,6 @@ pub fn Arrangement.grid(self, board: Board) -> Grid {
 
   var grid = Grid { set: board.set, numbers: Map() }
   for at, square in board.squares {
-    invariant grid.set == board.set
     invariant every other: Square { grid.numbers.has(other) == board.squares[..at].has(other) }
 
     grid.numbers[square] = @numbers[at]
