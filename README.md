@@ -37,21 +37,35 @@ tiny or very thin boards.
 printed until it has passed this check:
 - The key covers every numbered square, and has each domino of the set exactly once.
 - There's no other way to draw the borders.
+- The steps leave nothing but the key. They picture no domino for easy, one at most for medium and
+  three at most for hard, and the grade is the one that you asked for.
+- No easier grade's steps would solve it, in whatever order they're tried.
+
+**Proved:**
+- The puzzle is for the set that you asked for. It has a number on each square of the board, and
+  nowhere else. With `--size` and `--hole`, that's the board that you gave.
+- A hole is centered, or else lies half a square up or to the left.
+- The page's plan gives the board and the checklist numbers of at least 18 points, and room inside
+  half-inch margins.
+
+**Where the proofs stop.** They begin with the options once those have been read, and end with the
+puzzle and the plan that are handed over to be printed and drawn. They don't say that a puzzle is
+ever found. What counts as a step comes from the program's own check of steps, so the tests also
+grade puzzles with a plain model that shares no code with it.
 
 **Checked on every run, by a check that's only tested:**
 - The board has the set's area and a tiling, before any numbers are placed.
-- Each step of the reasoning holds for the reason that it gives, and looks no further ahead than the
-  grade allows.
-
-**Proved:** the page's plan gives the board and the checklist numbers of at least 18 points, and room
-inside the margins.
+- Each step holds for the reason that it gives.
 
 **Only tested:**
-- No easier reasoning would solve a medium or a hard puzzle.
-- The squares are those of the shape that you asked for, and a shape that can be tiled is accepted.
-  Every shape up to double-seven is tried.
-- The search finds a puzzle.
-- The text and the SVG show the puzzle that was checked, and the SVG follows the plan. The tests read
-  sheets back, and solve them by trying every layout.
-
-That the instructions fit across the page was only judged by eye, in a font with Arial's widths.
+- A shape that can be tiled is accepted. Every rectangle and frame with a set's area is tried, for
+  all 18 sets.
+- The search finds a puzzle, and a puzzle's number makes it again.
+- The text and the SVG show the puzzle that was checked, and its key. Both are read back for every
+  set, and sheets from double-four to double-six are solved by trying every layout.
+- Each sentence of `--explain` is true, and so are the sheet's grade and the domino in its tip.
+- The checklist is the whole set, and the puzzle's page gives no border away: two puzzles with
+  different keys get the same page, apart from their numbers and the domino in the tip.
+- All print is black, at least 18 points, inside the margins and clear of other print and of the
+  outlines. The key has a page of its own. Text is measured by Arial's widths, so a much wider
+  substitute font might not fit. No test uses a browser or a printer.
