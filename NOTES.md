@@ -21,5 +21,6 @@
 - An easy sheet names a domino to start with, but not where it is. Other sheets give a general tip.
 - `--out` replaces a file that's already there, and the numbers are printed as well.
 - `--pages` and `--paper` only affect what `--out` saves.
-- Paper grows by doubling: letter, 11 x 17, 17 x 22 and so on, or A4, A3, A2 and so on.
+- Paper grows by doubling: letter, 11 x 17, 17 x 22 and so on, or A4, A3, A2 and so on. From A1
+  up, the size that the command names is a little under the standard one, as in 594 x 840 mm.
 - The search gives up after a fixed amount of work, so exit code 1 doesn't mean that no such puzzle exists.
