@@ -160,6 +160,14 @@ test "the saved sheet has the printed numbers, and fits the paper that's named" 
   })
 }
 
+test "a sheet for 11 x 17 paper asks the browser for that paper" with scenarios {
+  with_tool(() => {
+    expect run_command("--set 12 --seed 1 -o a.svg").stdout.ends_with("11 x 17 inch paper.\n")
+    svg = read_file("a.svg") else panic("it was saved")
+    expect between(svg, "<style>", "</style>") == "@page \{ size: 792pt 1224pt; margin: 0 }"
+  })
+}
+
 test "the number on a sheet makes the same sheet again" with scenarios {
   with_tool(() => {
     expect run_command("{each("", "--seed 4294967295")} -o a.svg").exit_code == 0
