@@ -70,8 +70,22 @@ pub fn read_borders(svg: Str) -> List<Spot> {
 // `top` is how far down the whole picture the page begins.
 pub data Page { top: Int, width: Int, height: Int, content: Text }
 
-// Cuts the picture into pages of equal height. Its units have to be points, and nothing else may be
-// moved or scaled, or what's read from a page wouldn't be what's printed.
+// The paper that a browser prints on, in points. It's letter unless the sheet asks for another.
+fn paper_of(svg: Str) -> (Int, Int) {
+  rule = between(svg, "<style>@page \{", "}</style>")
+  expect rule.contains(" margin: 0 ")
+  if not rule.contains(" size: ") { return (612, 792) }
+
+  [width, height] = between(rule, " size: ", ";")
+      .words()
+      .filter_map(side => (try side.strip_suffix("pt")).to_int())
+    else panic("it's a width and a height, in points")
+  (width, height)
+}
+
+// Cuts the picture into pages as a browser does, so each has to be just the size of the paper. Its
+// units have to be points, and nothing else may be moved or scaled, or what's read from a page
+// wouldn't be what's printed.
 pub fn pages_of(svg: Str) -> List<Page> {
   width = attribute(between(svg, "<rect", ">"), "width")
   height = attribute(between(svg, "<rect", ">"), "height")
@@ -81,6 +95,7 @@ pub fn pages_of(svg: Str) -> List<Page> {
 
   parts = svg.split_text("<g transform=\"translate(0 ").map(part => Text(part))[1..]
   expect svg.count("transform") == parts.size and svg.count("text-anchor") == 1
+  expect paper_of(svg) == (width, height / parts.size) and height % parts.size == 0
   parts.map(content => Page {
     top: content.cut_text(")\">").0.to_int() else panic("it's a whole number"),
     width,
