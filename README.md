@@ -15,9 +15,10 @@ Build it with `stet build`, which writes tmp/main. Then:
     tmp/main --seed 1234 --pages puzzle -o hand.svg  # a sheet without the key
     tmp/main --seed 1234 --explain                   # its key, and each step that leads there
 
-To print a sheet, open it in a web browser and print it at full size. The key comes out on a second
-page. Sets up to double-nine fit letter or A4 paper. A larger board gets larger paper, never smaller
-print, and the command says which paper that is.
+To print a sheet, open it in a web browser and print it at full size, on the paper that the command
+names. The key comes out on a second page. On their usual boards, sets up to double-nine fit letter
+or A4 paper. A larger or longer board gets larger paper, never smaller print. The sheet asks the
+browser for that paper, but a printer that only has a smaller size will shrink it.
 
 Each puzzle has a number. Give that to `--seed`, with the same set, board and grade, to get it again.
 

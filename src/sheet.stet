@@ -27,15 +27,18 @@ pub fn draw(made: Puzzle, shape: Shape, plan: Plan, seed: Int, pages: Pages) -> 
     stacked.push("<g transform=\"translate(0 {at * plan.height})\">\n{content}</g>\n")
   }
 
-  svg_file(plan.width, drawn.size * plan.height, "<title>{caption}</title>\n{stacked}")
+  svg_file(plan, drawn.size, "<title>{caption}</title>\n{stacked}")
 }
 
-// The style stops a browser from adding margins, which would shrink the print. An Html can't hold a
-// style inside an svg element, so this outer part is plain text, and takes no strings.
-fn svg_file(width: Int, height: Int, content: Html) -> Text {
+// The style asks a browser for the plan's paper, with no margins. Otherwise it would shrink the
+// print, and break the pages in the wrong places. An Html can't hold a style inside an svg element,
+// so this outer part is plain text, and takes no strings.
+fn svg_file(plan: Plan, page_count: Int, content: Html) -> Text {
+  width = plan.width
+  height = page_count * plan.height
   """
     <svg xmlns="http://www.w3.org/2000/svg" width="{width}pt" height="{height}pt" viewBox="0 0 {width} {height}" font-family="Arial, Helvetica, sans-serif" text-anchor="middle">
-    <style>@page \{ margin: 0 }</style>
+    <style>@page \{ size: {plan.width}pt {plan.height}pt; margin: 0 }</style>
     <rect width="{width}" height="{height}" fill="white"></rect>
     {content.xml()}</svg>
 
