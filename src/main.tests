@@ -35,6 +35,13 @@ test "a grade that can't be found prints no puzzle" with scenarios {
   })
 }
 
+test "a set that's too small for a grade is told of one that isn't" with scenarios {
+  with_tool(() => {
+    expect run_command("--set 3 --frame --grade medium").stderr
+      .ends_with("Try an easier grade, or a usual board: --set 4 --frame --grade medium\n")
+  })
+}
+
 test "a board that can't be tiled is refused, with the reason" with scenarios {
   with_tool(() => {
     expect run_command("--size 8x8") == refusal(
