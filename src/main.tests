@@ -42,6 +42,29 @@ test "a set that's too small for a grade is told of one that isn't" with scenari
   })
 }
 
+// A board that's one square thick has no medium or hard puzzle, and every set has one.
+fn thin_board(set: Int, is_frame: Bool) -> Text {
+  area = (set + 1) * (set + 2)
+  if is_frame and set > 1 { return "--size {area / 2 - 1}x3 --hole {area / 2 - 3}x1" }
+  "--size {area}x1"
+}
+
+test "when it gives up, each thing that it suggests makes a puzzle" with scenarios {
+  set_time_limit(120s)
+  set = each(1..=7)
+  board = thin_board(set, is_frame: each(false, true))
+  grade = each("medium", "hard")
+  with_tool(() => {
+    gave_up = run_command("--set {set} {board} --grade {grade} --seed 1")
+    expect gave_up.exit_code == 1
+    expect run_command("--set {set} {board} --grade easy --seed 1").exit_code == 0
+
+    (_, after) = gave_up.stderr.trim_end().cut_text("Try an easier grade, or a usual board: ")
+    expect after is some(suggested)
+      and run_command("{suggested} --seed 1").stdout.starts_with("Puzzle 1: {grade}, ")
+  })
+}
+
 test "a board that can't be tiled is refused, with the reason" with scenarios {
   with_tool(() => {
     expect run_command("--size 8x8") == refusal(
