@@ -30,7 +30,7 @@ Each puzzle has a number. Give that to `--seed`, with the same set, board and gr
 
 It exits with 2 for a wrong option or a board that the set can't tile, and with 3 if the sheet can't
 be saved. It exits with 1 if it finds no puzzle of that grade, which happens with medium and hard on
-tiny or very thin boards.
+tiny or very thin boards. It then suggests a set and board that have that grade.
 
 ## How sure it is
 

@@ -66,6 +66,13 @@ fn choose_shape(options: Options) -> Shape {
     else fail Failure.refused("a {set_name(options.set)} set is too small to make a frame")
 }
 
+// What to try if the search gives up. A set fills just one area, so a larger board is no answer.
+fn advice(options: Options) -> Text {
+  set = max(options.set, maker.smallest_set_for_every_grade)
+  frame = if options.frame or options.hole is not none { " --frame" } else { "" }
+  "Try an easier grade, or a usual board: --set {set}{frame} --grade {options.grade}"
+}
+
 fn run(options: Options) {
   // The numbers that are printed or drawn are those of the set, board and grade that were asked
   // for.
@@ -85,9 +92,8 @@ fn run(options: Options) {
   }
 
   seed = options.seed else u32(Random.below(random_seeds))
-  made = maker.make(empty, options.grade, seed) else fail Failure.gave_up(
-    "found no {options.grade} puzzle for the {shape}. Try an easier grade, or a larger or wider board"
-  )
+  made = maker.make(empty, options.grade, seed)
+    else fail Failure.gave_up("found no {options.grade} puzzle for the {shape}. {advice(options)}")
 
   var paragraphs: List<Text> = [
     "Puzzle {seed}: {made.grade}, {set_name(options.set)} set, {shape}\n",

@@ -16,6 +16,9 @@ import ./solver { Attempt }
 const max_squares_shuffled = 100_000
 const max_fruitless_exchanges_per_square = 2
 
+// From this set up, the usual rectangle and the usual frame both have puzzles of every grade.
+pub const smallest_set_for_every_grade = 4
+
 // Returns none if the search gives up.
 pub fn make(board: Board, grade: Grade, seed: Int) -> Puzzle? {
   claim if result is some(made) { made.grade == grade and made.grid.set == board.set }

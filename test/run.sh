@@ -33,6 +33,15 @@ for grade in easy medium hard; do
   done
 done
 
+# The usual boards, which the command suggests when it gives up, have every grade.
+for set in $(seq 4 17); do
+  for grade in easy medium hard; do
+    for shape in "" --frame; do
+      expect_exit 0 "$PROGRAM" --set $set --grade $grade $shape --seed 1
+    done
+  done
+done
+
 # The longest board, and the widest frame.
 expect_exit 0 "$PROGRAM" --set 18 --size 380x1 --seed 1 --out sheet.svg
 expect_largest_set
