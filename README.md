@@ -47,12 +47,13 @@ printed until it has passed this check:
   nowhere else. With `--size` and `--hole`, that's the board that you gave.
 - A hole is centered, or else lies half a square up or to the left.
 - The page's plan gives the board and the checklist numbers of at least 18 points, and room inside
-  half-inch margins.
+  half-inch margins. That its page is the paper that's named is only tested.
 
 **Where the proofs stop.** They begin with the options once those have been read, and end with the
 puzzle and the plan that are handed over to be printed and drawn. They don't say that a puzzle is
-ever found. What counts as a step comes from the program's own check of steps, so the tests also
-grade puzzles with a plain model that shares no code with it.
+ever found. They use the program's own definitions of a step, and of which squares and numbers a
+domino covers, so the tests also solve and grade puzzles with a plain model that shares no code
+with it.
 
 **Checked on every run, by a check that's only tested:**
 - The board has the set's area and a tiling, before any numbers are placed.
@@ -61,12 +62,14 @@ grade puzzles with a plain model that shares no code with it.
 **Only tested:**
 - A shape that can be tiled is accepted. Every rectangle and frame with a set's area is tried, for
   all 18 sets.
-- The search finds a puzzle, and a puzzle's number makes it again.
+- The search finds a puzzle, and a puzzle's number makes it again. Where it gives up, what it
+  suggests works.
 - The text and the SVG show the puzzle that was checked, and its key. Both are read back for every
   set, and sheets from double-four to double-six are solved by trying every layout.
 - Each sentence of `--explain` is true, and so are the sheet's grade and the domino in its tip.
 - The checklist is the whole set, and the puzzle's page gives no border away: two puzzles with
   different keys get the same page, apart from their numbers and the domino in the tip.
 - All print is black, at least 18 points, inside the margins and clear of other print and of the
-  outlines. The key has a page of its own. Text is measured by Arial's widths, so a much wider
-  substitute font might not fit. No test uses a browser or a printer.
+  outlines. The key has a page of its own, and each page is the size of the paper that the sheet
+  asks for. Text is measured by Arial's widths, so a much wider substitute font might not fit. No
+  test uses a browser or a printer.
