@@ -1,19 +1,9 @@
 # Notes
 
 ## Open questions
-- The spec puts the key in the SVG, but a key beside the puzzle would spoil it. So the SVG is two
-  pages long, and the key is the second.
-- The spec names no sets. They go from double-one to double-eighteen, the largest that's sold.
-- Is there a printer for large paper? Double-ten and up need 11 x 17 or A3 at least, and so do long
-  boards: 28x2 gets 17 x 22, since paper is never turned sideways. A letter printer shrinks such a
-  sheet, to about 12 points for double-twelve. The alternative is to spread it over several pages.
-- Should the grades of one puzzle number be unrelated? About half the time, a double-six number has
-  the same borders in medium or hard as in easy, so one key can spoil another sheet. That only
-  matters if `--seed` is reused, and changing it would change what today's numbers make.
-- Should `--frame` choose by grade? For double-three it chooses a ring one square thick, which is
-  only ever easy, though `--size 6x4 --hole 2x2` has every grade.
-- Should A1 and up be exact? The sheet and the size that's named are up to 1 mm under A1 or A0, as
-  in 594 x 840 mm. It still fits that paper, and no usual board needs it.
+- Should hints allow for dominoes that were found out of order? A hint is worded for a board with
+  just the earlier hints' dominoes. If I've also drawn a later one, the hint still leads to its
+  domino, but one of its rule-outs may name squares that I've already covered.
 
 ## Rules that must always hold
 1. Each domino in the chosen set appears exactly once, and together they cover the board.
@@ -22,14 +12,43 @@
 4. The grade is honest: its kind of reasoning is enough, and no easier kind is.
 5. A board that the set can't tile is refused before any numbers are placed, and any other is accepted.
 6. The puzzle's page gives no border away, and its checklist is the whole set.
-7. I can read it: nothing is printed smaller than 18 points, or off the page.
+7. I can read it: nothing is printed smaller than 18 points, off the page or over other print. That
+   goes for labels and hints too, and no hint is left out.
+8. Each hint stands alone. With just the earlier hints' dominoes drawn, every sentence in it is true,
+   and it leads to its domino in the key.
+9. No hint takes harder reasoning than the puzzle's grade.
 
 ## Other rules
+- The sets go from double-one to double-eighteen, the largest that's sold.
 - A hole that can't be centered exactly lies half a square up or to the left.
 - A frame has at least one square on each side of its hole. Double-one is too small for a frame.
-- `--frame` alone chooses the frame. `--hole` needs `--size`, and implies `--frame`.
+- `--frame` alone chooses the frame, whatever the grade, so double-three's is only ever easy.
+  `--hole` needs `--size`, and implies `--frame`.
+- One puzzle number may have the same borders in several grades.
 - An easy sheet names a domino to start with, but not where it is. Other sheets give a general tip.
 - `--out` replaces a file that's already there, and the numbers are printed as well.
 - `--pages` and `--paper` only affect what `--out` saves.
-- Paper grows by doubling: letter, 11 x 17, 17 x 22 and so on, or A4, A3, A2 and so on.
+- Paper grows by doubling: letter, 11 x 17, 17 x 22 and so on, or A4, A3, A2 and so on. It's never
+  turned sideways, and a board is never spread over several pages. A1 and up are up to 1 mm small.
 - The search gives up after a fixed amount of work, so exit code 1 doesn't mean that no such puzzle exists.
+
+With `--hints`:
+- A puzzle's number makes the same puzzle as it does without.
+- A square is named by its column's letter and its row's number, from A1 at the top left. Letters
+  skip I and O, and after Z come AA, AB and so on. A hole's rows and columns count.
+- There's a hint for each domino, in the order that `--explain` draws them, and for the same reason.
+- A hint gives every rule-out that it needs, and none that it can do without. They come from those
+  that `--explain` gives before that domino, in that order. If either of two would do, it gives the
+  earlier.
+- A rule-out is reworded only if a domino that it would force has since been drawn, or has lost its
+  place. One that's drawn is left out of the sentence. At one that has lost its place the sentence
+  ends, and what would have forced that domino is stranded instead.
+- The hints are printed after the numbers, and before anything from `--explain`.
+- The puzzle and the key have letters above the board and row numbers at its left. These are in plain
+  type on a gray band, where the puzzle's numbers are bold.
+- Hint pages come between the puzzle and the key. Each has a heading, the caption and its place, and
+  the first says how to use them. The domino to find is bold.
+- A hint is split between pages only if it's longer than a page.
+- `--pages hints` saves just the hint pages. Without `--hints` it's a wrong option, even with no `--out`.
+- The usual boards up to double-nine still fit letter and A4, but others may get larger paper. It's
+  the same paper whichever pages are saved.
