@@ -2,42 +2,57 @@
 import ./grid { Grid }
 import ./reasoning { DeadEnd, Forced, Step }
 import ./shapes { Place, Square }
+import ./square_names { square_name }
+
+// How a sentence points to a square: as "row 2, column 1", or as "A2".
+type Naming = counted | lettered
 
 pub fn describe_step(grid: Grid, step: Step) -> Text {
   match step {
     :lay(forced) => describe_forced(grid, forced)
-    :rule_out(dead_end) => describe_dead_end(grid, dead_end)
+    :rule_out(dead_end) => describe_dead_end(grid, dead_end, :counted)
   }
 }
 
 fn describe_forced(grid: Grid, forced: Forced) -> Text {
   match forced.need {
-    :tile(tile) => "The {tile} fits in only one place: {name_place(forced.place)}."
+    :tile(tile) => "The {tile} fits in only one place: {count_place(forced.place)}."
     :square(square) => {
-      "The square at {name_square(square)} has one partner left: draw {name_domino(grid, forced.place)}."
+      domino = name_domino(grid, forced.place, :counted)
+      "The square at {count_square(square)} has one partner left: draw {domino}."
     }
   }
 }
 
-fn describe_dead_end(grid: Grid, dead_end: DeadEnd) -> Text {
+fn describe_dead_end(grid: Grid, dead_end: DeadEnd, naming: Naming) -> Text {
   outcome = match dead_end.stranded {
-    :square(square) => "strand the square at {name_square(square)}"
+    :square(square) => "strand {name_square(square, naming)}"
     :tile(tile) => "leave no place for the {tile}"
   }
 
-  forces = dead_end.chain.map(forced => "force {name_domino(grid, forced.place)}")
+  forces = dead_end.chain.map(forced => "force {name_domino(grid, forced.place, naming)}")
   consequences = (forces + [outcome]).join(", which would ")
-  "Rule out {name_domino(grid, dead_end.place)}. It would {consequences}."
+  "Rule out {name_domino(grid, dead_end.place, naming)}. It would {consequences}."
 }
 
-fn name_domino(grid: Grid, place: Place) -> Text {
+fn name_domino(grid: Grid, place: Place, naming: Naming) -> Text {
   tile = grid.tile_at(place) else panic("a step's places are on the board")
-  "the {tile} at {name_place(place)}"
+  match naming {
+    :counted => "the {tile} at {count_place(place)}"
+    :lettered => "the {tile} at {square_name(place.first)} and {square_name(place.second)}"
+  }
 }
 
-fn name_square(square: Square) -> Text { "row {square.row + 1}, column {square.column + 1}" }
+fn name_square(square: Square, naming: Naming) -> Text {
+  match naming {
+    :counted => "the square at {count_square(square)}"
+    :lettered => square_name(square)
+  }
+}
 
-fn name_place(place: Place) -> Text {
+fn count_square(square: Square) -> Text { "row {square.row + 1}, column {square.column + 1}" }
+
+fn count_place(place: Place) -> Text {
   row = place.first.row + 1
   column = place.first.column + 1
   if place.second.row == place.first.row {

@@ -25,6 +25,13 @@ test "a dead end follows its chain to what's stranded" {
       + "which would strand the square at row 1, column 4."
 }
 
+test "a dead end can name its squares by letter, the upper or left one first" {
+  chain: List<Forced> = [Forced { need: :tile(Tile.of(1, 1)), place: across(2, 0) }]
+  dead_end = DeadEnd { place: down(0, 0), chain, stranded: :square(corner) }
+  expect describe_dead_end(sample, dead_end, :lettered)
+    == "Rule out the 0-2 at A1 and A2. It would force the 1-1 at A3 and B3, which would strand D1."
+}
+
 // Someone who has only the numbers and the printed steps, and checks each thing that those say.
 type Reader {
   numbers: Numbers,
