@@ -3,6 +3,7 @@ import io
 import system
 import ./board { Board }
 import ./grade { Grade }
+import ./hints { Hint, hints_for }
 import ./maker
 import ./page { Paper }
 import ./plain_text
@@ -22,6 +23,7 @@ data Options {
   size: Extent?,           // the board's columns and rows, such as 8x7
   hole: Extent?,           // the hole's columns and rows, for a frame of that size
   seed: u32?,              // the puzzle's number, to make the same one again
+  hints: Bool,             // give a hint for each domino, and label the sheet's squares
   explain: Bool,           // print the key too, and the steps that lead to it
   out: cli.File?,          // save the large-print sheet there, as SVG
   pages: Pages = :both,    // which pages of the sheet to save
@@ -95,10 +97,12 @@ fn run(options: Options) {
   made = maker.make(empty, options.grade, seed)
     else fail Failure.gave_up("found no {options.grade} puzzle for the {shape}. {advice(options)}")
 
+  hints: List<Hint> = if options.hints { hints_for(made) } else { [] }
   var paragraphs: List<Text> = [
     "Puzzle {seed}: {made.grade}, {set_name(options.set)} set, {shape}\n",
     plain_text.numbers(made, shape.outer),
   ]
+  if options.hints { paragraphs.push(plain_text.hint_list(made, hints)) }
   if options.explain {
     paragraphs += [plain_text.key(made, shape.outer), plain_text.steps(made)]
   }

@@ -235,3 +235,165 @@ test "--pages and --paper change nothing else, and --out replaces a file" with s
     expect read_file("a.svg") == read_file("b.svg")
   })
 }
+
+test "--hints adds a hint for each domino to the numbers" with scenarios {
+  with_tool(() => {
+    stdout = """
+      Puzzle 1: medium, double-three set, 5x4 rectangle
+
+      0  0  3  1  3
+      1  1  3  1  0
+      3  2  0  3  2
+      1  2  0  2  2
+
+      Hints
+      1. Find the 3-3. It fits in only one place.
+      2. Find the 0-0.
+         Rule out the 0-1 at A1 and A2. It would strand B1.
+         Then A1 has one partner left.
+      3. Find the 0-1. It fits in only one place.
+      4. Find the 1-3. D1 has one partner left.
+      5. Find the 1-1. A2 has one partner left.
+      6. Find the 2-3. A3 has one partner left.
+      7. Find the 0-3. C3 has one partner left.
+      8. Find the 2-2. E3 has one partner left.
+      9. Find the 1-2. A4 has one partner left.
+      10. Find the 0-2. C4 has one partner left.
+
+      """
+    expect run_command("--set 3 --grade medium --seed 1 --hints") == CommandResult { stdout }
+  })
+}
+
+test "the hints come before --explain, and each gives just its own rule-outs" with scenarios {
+  with_tool(() => {
+    stdout = """
+      Puzzle 24: medium, double-three set, 5x4 rectangle
+
+      1  2  2  3  1
+      2  3  0  1  1
+      2  3  0  0  2
+      0  0  3  3  1
+
+      Hints
+      1. Find the 1-1.
+         Rule out the 1-1 at D2 and E2. It would leave no place for the 0-1.
+         Then the 1-1 fits in only one place.
+      2. Find the 2-3.
+         Rule out the 1-3 at D1 and D2. It would leave no place for the 0-1.
+         Then D1 has one partner left.
+      3. Find the 1-2. B1 has one partner left.
+      4. Find the 2-2. A2 has one partner left.
+      5. Find the 0-2. E3 has one partner left.
+      6. Find the 0-1. D2 has one partner left.
+      7. Find the 3-3. B2 has one partner left.
+      8. Find the 0-3. C3 has one partner left.
+      9. Find the 0-0. A4 has one partner left.
+      10. Find the 1-3. D4 has one partner left.
+
+      +---+---+---+---+---+
+      | 1   2 | 2   3 | 1 |
+      +---+---+---+---+   +
+      | 2 | 3 | 0   1 | 1 |
+      +   +   +---+---+---+
+      | 2 | 3 | 0 | 0   2 |
+      +---+---+   +---+---+
+      | 0   0 | 3 | 3   1 |
+      +---+---+---+---+---+
+
+      1. Rule out the 1-3 at rows 1 and 2, column 4. It would leave no place for the 0-1.
+      2. Rule out the 1-1 at row 2, columns 4 and 5. It would leave no place for the 0-1.
+      3. The 1-1 fits in only one place: rows 1 and 2, column 5.
+      4. The square at row 1, column 4 has one partner left: draw the 2-3 at row 1, columns 3 and 4.
+      5. The square at row 1, column 2 has one partner left: draw the 1-2 at row 1, columns 1 and 2.
+      6. The square at row 2, column 1 has one partner left: draw the 2-2 at rows 2 and 3, column 1.
+      7. The square at row 3, column 5 has one partner left: draw the 0-2 at row 3, columns 4 and 5.
+      8. The square at row 2, column 4 has one partner left: draw the 0-1 at row 2, columns 3 and 4.
+      9. The square at row 2, column 2 has one partner left: draw the 3-3 at rows 2 and 3, column 2.
+      10. The square at row 3, column 3 has one partner left: draw the 0-3 at rows 3 and 4, column 3.
+      11. The square at row 4, column 1 has one partner left: draw the 0-0 at row 4, columns 1 and 2.
+      12. The square at row 4, column 4 has one partner left: draw the 1-3 at row 4, columns 4 and 5.
+
+      Saved sheet.svg, for 8.5 x 11 inch paper.
+
+      """
+    expect run_command("--set 3 --grade medium --seed 24 --hints --explain -o sheet.svg")
+      == CommandResult { stdout }
+  })
+}
+
+test "a hint repeats a rule-out that an earlier hint gave" with scenarios {
+  with_tool(() => {
+    stdout = """
+      Puzzle 24: hard, double-three set, 5x4 rectangle
+
+      0  0  1  2  2
+      1  3  1  0  1
+      3  3  2  0  3
+      2  1  2  0  3
+
+      Hints
+      1. Find the 1-1. It fits in only one place.
+      2. Find the 0-1.
+         Rule out the 3-3 at A3 and B3. It would leave no place for the 2-3.
+         Rule out the 1-3 at A2 and B2. It would force the 2-3 at A3 and A4, which would strand B3.
+         Rule out the 0-0 at A1 and B1. It would force the 1-3 at A2 and A3, which would force the 2-3 at B3 and C3, which would strand B2.
+         Then A1 has one partner left.
+      3. Find the 0-3. B1 has one partner left.
+      4. Find the 2-3.
+         Rule out the 3-3 at A3 and B3. It would leave no place for the 2-3.
+         Then A3 has one partner left.
+      5. Find the 1-3. B3 has one partner left.
+      6. Find the 1-2. E2 has one partner left.
+      7. Find the 0-2. D1 has one partner left.
+      8. Find the 2-2. C3 has one partner left.
+      9. Find the 0-0. D3 has one partner left.
+      10. Find the 3-3. E3 has one partner left.
+
+      """
+    expect run_command("--set 3 --grade hard --seed 24 --hints") == CommandResult { stdout }
+  })
+}
+
+test "after column Z come AA, AB and so on" with scenarios {
+  with_tool(() => {
+    stdout = """
+      Puzzle 3: easy, double-six set, 28x2 rectangle
+
+      0  1  4  3  6  3  0  1  4  6  0  1  0  0  4  1  5  1  4  1  2  2  3  3  5  6  6  5
+      2  6  2  5  2  2  2  1  4  5  1  6  0  6  6  3  4  5  3  3  3  5  0  0  2  4  4  5
+
+      Hints
+      1. Find the 1-1. It fits in only one place.
+      2. Find the 1-2. It fits in only one place.
+      3. Find the 1-3. It fits in only one place.
+      4. Find the 0-4. It fits in only one place.
+      5. Find the 6-6. Q2 has one partner left.
+      6. Find the 0-5. It fits in only one place.
+      7. Find the 2-3. X1 has one partner left.
+      8. Find the 3-3. W2 has one partner left.
+      9. Find the 0-0. It fits in only one place.
+      10. Find the 5-5. It fits in only one place.
+      11. Find the 4-6. AC1 has one partner left.
+      12. Find the 4-4. J1 has one partner left.
+      13. Find the 5-6. AB1 has one partner left.
+      14. Find the 0-6. K1 has one partner left.
+      15. Find the 1-6. M1 has one partner left.
+      16. Find the 0-3. Z1 has one partner left.
+      17. Find the 3-6. F1 has one partner left.
+      18. Find the 0-2. G1 has one partner left.
+      19. Find the 0-1. A1 has one partner left.
+      20. Find the 2-6. A2 has one partner left.
+      21. Find the 2-2. F2 has one partner left.
+      22. Find the 1-5. K2 has one partner left.
+      23. Find the 4-5. S1 has one partner left.
+      24. Find the 1-4. T1 has one partner left.
+      25. Find the 3-5. T2 has one partner left.
+      26. Find the 3-4. D1 has one partner left.
+      27. Find the 2-5. C2 has one partner left.
+      28. Find the 2-4. AA2 has one partner left.
+
+      """
+    expect run_command("--size 28x2 --seed 3 --hints") == CommandResult { stdout }
+  })
+}

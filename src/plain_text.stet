@@ -1,7 +1,8 @@
 // A puzzle as text, for the terminal.
+import ./hints { Hint }
 import ./puzzle { Puzzle }
 import ./shapes { Coordinate, Extent, Place, Square }
-import ./wording { describe_step }
+import ./wording { HintText, describe_hint, describe_step }
 
 // The numbers alone, in rows and columns.
 pub fn numbers(puzzle: Puzzle, outer: Extent) -> Text {
@@ -48,6 +49,20 @@ pub fn key(puzzle: Puzzle, outer: Extent) -> Text {
 pub fn steps(puzzle: Puzzle) -> Text {
   var text = ""
   for at, step in puzzle.steps { text.add("{at + 1}. {describe_step(puzzle.grid, step)}\n") }
+  text
+}
+
+// The hints, numbered, under a heading.
+pub fn hint_list(puzzle: Puzzle, hints: [Hint]) -> Text {
+  var text = "Hints\n"
+  for at, hint in hints {
+    HintText { lead, beside, below } = describe_hint(puzzle.grid, hint)
+    text.add("{at + 1}. {lead}")
+    if beside is some(reason) { text.add(" {reason}") }
+    text.add("\n")
+    for line in below { text.add("   {line}\n") }
+  }
+
   text
 }
 

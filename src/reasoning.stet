@@ -43,7 +43,7 @@ pub spec fn is_within(layout: [Place], open: [Place]) -> Bool {
 }
 
 // Returns the places that stay open once a domino is laid at this one.
-fn after_laying(grid: Grid, open: [Place], laid: Place) -> List<Place> {
+pub fn after_laying(grid: Grid, open: [Place], laid: Place) -> List<Place> {
   claim every answer: List<Place> {
     if is_answer(grid, answer) and is_within(answer, open) and answer.has(laid) {
       is_within(answer, result)
@@ -56,7 +56,7 @@ fn after_laying(grid: Grid, open: [Place], laid: Place) -> List<Place> {
 }
 
 // Lays a forced domino, or returns none if its need has another place.
-fn after_forced(grid: Grid, open: [Place], forced: Forced) -> List<Place>? {
+pub fn after_forced(grid: Grid, open: [Place], forced: Forced) -> List<Place>? {
   claim every answer: List<Place> {
     if is_answer(grid, answer) and is_within(answer, open) and result is some(left) {
       is_within(answer, left)
@@ -74,7 +74,7 @@ fn after_forced(grid: Grid, open: [Place], forced: Forced) -> List<Place>? {
   after_laying(grid, open, forced.place)
 }
 
-fn is_dead_end(grid: Grid, open: [Place], dead_end: DeadEnd) -> Bool {
+pub fn is_dead_end(grid: Grid, open: [Place], dead_end: DeadEnd) -> Bool {
   claim every answer: List<Place> {
     if result and is_answer(grid, answer) and is_within(answer, open) {
       not answer.has(dead_end.place)

@@ -1,5 +1,6 @@
 // Steps of reasoning, as sentences. Rows and columns are counted from 1 here, as people count them.
 import ./grid { Grid }
+import ./hints { Hint }
 import ./reasoning { DeadEnd, Forced, Step }
 import ./shapes { Place, Square }
 import ./square_names { square_name }
@@ -12,6 +13,24 @@ pub fn describe_step(grid: Grid, step: Step) -> Text {
     :lay(forced) => describe_forced(grid, forced)
     :rule_out(dead_end) => describe_dead_end(grid, dead_end, :counted)
   }
+}
+
+// A hint names its domino, and gives the reason on the same line unless rule-outs have to come
+// first. Then each of those has a line below it, and so does the reason.
+pub data HintText { lead: Text, beside: Text? = none, below: List<Text> = [] }
+
+pub fn describe_hint(grid: Grid, hint: Hint) -> HintText {
+  tile = grid.tile_at(hint.find.place) else panic("a step's places are on the board")
+  lead = "Find the {tile}."
+  reason = match hint.find.need {
+    :square(square) => "{square_name(square)} has one partner left."
+    :tile(_) if hint.rule_outs.is_empty() => "It fits in only one place."
+    :tile(_) => "the {tile} fits in only one place."
+  }
+
+  if hint.rule_outs.is_empty() { return HintText { lead, beside: reason } }
+  rule_outs = hint.rule_outs.map(dead_end => describe_dead_end(grid, dead_end, :lettered))
+  HintText { lead, below: rule_outs + ["Then {reason}"] }
 }
 
 fn describe_forced(grid: Grid, forced: Forced) -> Text {

@@ -1,0 +1,86 @@
+// A hint for each domino. Its reader has drawn the earlier hints' dominoes, but hasn't read those
+// hints, so each one gives all the reasoning that it needs.
+import ./grid { Grid }
+import ./puzzle { Puzzle }
+import ./reasoning { DeadEnd, Forced, Need, after_forced, after_laying, is_dead_end, meets }
+import ./shapes { Place, places_among }
+
+// Once these places are ruled out, in this order, the domino is forced.
+pub data Hint { rule_outs: List<DeadEnd>, find: Forced }
+
+pub fn hints_for(made: Puzzle) -> List<Hint> {
+  var hints = List<Hint>(), ruled_out = List<DeadEnd>()
+
+  // Only the dominoes that are drawn close places here. What was ruled out stays open.
+  var open = places_among(made.grid.numbers.keys())
+  for step in made.steps {
+    match step {
+      :rule_out(dead_end) => ruled_out.push(dead_end)
+      :lay(find) => {
+        candidates = ruled_out
+          .filter(dead_end => open.has(dead_end.place))
+          .map(dead_end => reworded(dead_end, open, hints))
+        hint = shortest_hint(made.grid, open, candidates, find)
+        if not holds(made.grid, open, hint) { panic("the puzzle's steps lead to each domino") }
+        hints.push(hint)
+        open = after_laying(made.grid, open, find.place)
+      }
+    }
+  }
+
+  hints
+}
+
+// Allows for the dominoes that were drawn after the dead end was found. One that's drawn can't be
+// forced any more. If one has lost its place, the need that would have forced it has none left.
+fn reworded(dead_end: DeadEnd, open: [Place], earlier: [Hint]) -> DeadEnd {
+  var chain = List<Forced>()
+  for forced in dead_end.chain {
+    if not open.has(forced.place) { return DeadEnd { ..dead_end, chain, stranded: forced.need } }
+    if not earlier.any(hint => hint.find.place == forced.place) { chain.push(forced) }
+  }
+
+  DeadEnd { ..dead_end, chain }
+}
+
+// Keeps just the candidates that the hint can't do without. It works backward, so one that only
+// helped a needless one goes too.
+fn shortest_hint(grid: Grid, open: [Place], candidates: [DeadEnd], find: Forced) -> Hint {
+  var hint = Hint { rule_outs: [], find }
+  for at, candidate in reverse candidates {
+    left = open.filter(place => not candidates[..at].any(earlier => earlier.place == place))
+    if not holds(grid, left, hint) { hint.rule_outs.insert(0, candidate) }
+  }
+
+  hint
+}
+
+// Whether each part of the hint follows from these open places, and the parts before it.
+fn holds(grid: Grid, open: [Place], hint: Hint) -> Bool {
+  var left = copy open
+  for dead_end in hint.rule_outs {
+    if not is_dead_end(grid, left, with_any_reasons(grid, left, dead_end)) { return false }
+    left.retain(place => place != dead_end.place)
+  }
+
+  after_forced(grid, left, hint.find) is not none
+}
+
+// "It would force the 2-3" doesn't say why, so it's true if either square or the domino itself has
+// no other place. A hint needs no rule-out that only keeps up the solver's own reason.
+fn with_any_reasons(grid: Grid, open: [Place], dead_end: DeadEnd) -> DeadEnd {
+  var left = after_laying(grid, open, dead_end.place), chain = List<Forced>()
+  for Forced { need, place } in dead_end.chain {
+    reason = needs_met(grid, place)
+      .first_where(met => left.all(other => other == place or not meets(grid, other, met)))
+    chain.push(Forced { need: reason else need, place })
+    left = after_laying(grid, left, place)
+  }
+
+  DeadEnd { ..dead_end, chain }
+}
+
+fn needs_met(grid: Grid, place: Place) -> List<Need> {
+  tile = grid.tile_at(place) else panic("a step's places are on the board")
+  [:square(place.first), :square(place.second), :tile(tile)]
+}
