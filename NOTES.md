@@ -37,12 +37,13 @@ With `--hints`:
 - A square is named by its column's letter and its row's number, from A1 at the top left. Letters
   skip I and O, and after Z come AA, AB and so on. A hole's rows and columns count.
 - There's a hint for each domino, in the order that `--explain` draws them, and for the same reason.
-- A hint gives every rule-out that it needs, and none that it can do without. They come from those
-  that `--explain` gives before that domino, in that order. If either of two would do, it gives the
-  earlier.
+- A hint gives every rule-out that its sentences need, and none that they can do without. These
+  come from those that `--explain` gives before that domino, in that order. If either of two would
+  do, it gives the earlier.
 - A rule-out is reworded only if a domino that it would force has since been drawn, or has lost its
   place. One that's drawn is left out of the sentence. At one that has lost its place the sentence
-  ends, and what would have forced that domino is stranded instead.
+  ends, and what would have forced that domino is stranded instead. A domino that only led to either
+  kind is left out too.
 - The hints are printed after the numbers, and before anything from `--explain`.
 - The puzzle and the key have letters above the board and row numbers at its left. These are in plain
   type on a gray band, where the puzzle's numbers are bold.

@@ -2,7 +2,9 @@
 // hints, so each one gives all the reasoning that it needs.
 import ./grid { Grid }
 import ./puzzle { Puzzle }
-import ./reasoning { DeadEnd, Forced, Need, after_forced, after_laying, is_dead_end, meets }
+import ./reasoning {
+  DeadEnd, Forced, Need, after_forced, after_laying, are_rivals, is_dead_end, meets,
+}
 import ./shapes { Place, places_among }
 
 // Once these places are ruled out, in this order, the domino is forced.
@@ -19,7 +21,7 @@ pub fn hints_for(made: Puzzle) -> List<Hint> {
       :lay(find) => {
         candidates = ruled_out
           .filter(dead_end => open.has(dead_end.place))
-          .map(dead_end => reworded(dead_end, open, hints))
+          .map(dead_end => reworded(made.grid, open, hints, dead_end))
         hint = shortest_hint(made.grid, open, candidates, find)
         if not holds(made.grid, open, hint) { panic("the puzzle's steps lead to each domino") }
         hints.push(hint)
@@ -33,14 +35,26 @@ pub fn hints_for(made: Puzzle) -> List<Hint> {
 
 // Allows for the dominoes that were drawn after the dead end was found. One that's drawn can't be
 // forced any more. If one has lost its place, the need that would have forced it has none left.
-fn reworded(dead_end: DeadEnd, open: [Place], earlier: [Hint]) -> DeadEnd {
-  var chain = List<Forced>()
+fn reworded(grid: Grid, open: [Place], earlier: [Hint], dead_end: DeadEnd) -> DeadEnd {
+  var chain = List<Forced>(), stranded = dead_end.stranded
   for forced in dead_end.chain {
-    if not open.has(forced.place) { return DeadEnd { ..dead_end, chain, stranded: forced.need } }
+    if not open.has(forced.place) {
+      stranded = forced.need
+      break
+    }
+
     if not earlier.any(hint => hint.find.place == forced.place) { chain.push(forced) }
   }
 
-  DeadEnd { ..dead_end, chain }
+  if chain.size == dead_end.chain.size { return dead_end }
+
+  // A domino that only led to one of those isn't what strands anything.
+  at_stake = after_laying(grid, open, dead_end.place).filter(place => meets(grid, place, stranded))
+  if chain is [only] and not at_stake.any(place => are_rivals(grid, only.place, place)) {
+    chain.clear()
+  }
+
+  DeadEnd { ..dead_end, chain, stranded }
 }
 
 // Keeps just the candidates that the hint can't do without. It works backward, so one that only

@@ -6,7 +6,7 @@ import ./shapes { Place, Square }
 import ./square_names { square_name }
 
 // How a sentence points to a square: as "row 2, column 1", or as "A2".
-type Naming = counted | lettered
+pub type Naming = counted | lettered
 
 pub fn describe_step(grid: Grid, step: Step) -> Text {
   match step {
@@ -43,7 +43,7 @@ fn describe_forced(grid: Grid, forced: Forced) -> Text {
   }
 }
 
-fn describe_dead_end(grid: Grid, dead_end: DeadEnd, naming: Naming) -> Text {
+pub fn describe_dead_end(grid: Grid, dead_end: DeadEnd, naming: Naming) -> Text {
   outcome = match dead_end.stranded {
     :square(square) => "strand {name_square(square, naming)}"
     :tile(tile) => "leave no place for the {tile}"

@@ -1,0 +1,219 @@
+// These tests follow the printed hints with the plain model, as someone would who has drawn the
+// earlier hints' dominoes and read nothing else.
+import ./grade { Grade }
+import ./model { Numbers, Spot }
+import ./plain_text
+import ./reasoning { Step }
+import ./samples { key_of, numbers_of, puzzle_for, usual_shape }
+import ./wording { describe_dead_end }
+
+// A hint's lines, without its number or their indents.
+fn read_hints(printed: Str) -> List<List<Text>> {
+  var found = List<List<Text>>()
+  for line in printed.lines()[1..] {
+    if line.strip_prefix("   ") is some(more) {
+      found[found.size - 1].push(more)
+    } else {
+      found.push([line.strip_prefix("{found.size + 1}. ") else panic("they're numbered in order")])
+    }
+  }
+
+  found
+}
+
+fn printed_hints(made: Puzzle) -> List<List<Text>> {
+  read_hints(plain_text.hint_list(made, hints_for(made)))
+}
+
+fn read_square(name: Str) -> (Int, Int) {
+  letters = name.trim_chars(ascii_set("0123456789"))
+  var column = 0
+  for letter in letters.bytes {
+    column = 24 * column + 1 + ("ABCDEFGHJKLMNPQRSTUVWXYZ".find(letter) else panic("it's a letter"))
+  }
+
+  ((name.trim_prefix(letters).to_int() else panic("it ends with a row")) - 1, column - 1)
+}
+
+// `open` has the spots that are still possible, which leaves out those that are drawn.
+type Desk { numbers: Numbers, highest: Int, open: List<Spot> }
+
+fn Desk.name(self, spot: Spot) -> Text {
+  (low, high) = model.pair_at(@numbers, spot) else panic("it's on the board")
+  "{low}-{high}"
+}
+
+fn Desk.after(self, laid: Spot) -> Desk {
+  Desk { ..self, open: model.after_laying(@numbers, @open, laid).filter(spot => spot != laid) }
+}
+
+// Reads words that end as "the 1-2 at A1 and B1" does.
+fn Desk.read_domino(self, words: Str) -> Spot {
+  [.., "the", name, "at", one, "and", other] = words.words().list() else panic("it names a place")
+  spot = (read_square(one), read_square(other))
+  expect model.all_spots(@numbers).has(spot) and @name(spot) == name
+  spot
+}
+
+// Returns the open spots for a square such as B1, or a domino such as 1-2.
+fn Desk.spots_for(self, name: Str) -> List<Spot> {
+  if name.contains("-") { return @open.filter(spot => @name(spot) == name) }
+  @open.filter(spot => model.touches(spot, read_square(name)))
+}
+
+// Returns the spot that a sentence rules out, or none if any part of it is untrue.
+fn Desk.ruled_out_by(self, sentence: Str) -> Spot? {
+  (subject, some(rest)) =
+    sentence.trim_suffix(".").cut_text(". It would ") else panic("it says what would happen")
+  spot = @read_domino(subject)
+  if not @open.has(spot) { return none }
+
+  effects = rest.split_text(", which would ").list()
+  var pictured = @after(spot), laid: List<Spot> = [spot]
+  for effect in effects[..effects.size - 1] {
+    forced = @read_domino(effect)
+    if not model.options(@numbers, @highest, pictured.open).has([forced]) { return none }
+    pictured = pictured.after(forced)
+    laid.push(forced)
+  }
+
+  // What's stranded has to be something that still wants a domino.
+  stranded = effects[effects.size - 1].trim_prefix("strand ").trim_prefix("leave no place for the ")
+  wanted = @spots_for(stranded)
+  if wanted.is_empty() or wanted.any(other => laid.has(other)) { return none }
+  if pictured.spots_for(stranded).is_empty() { spot } else { none }
+}
+
+// Returns the spot that a hint leads to, or none if any sentence in it is untrue.
+fn Desk.follow(self, lines: [Text]) -> Spot? {
+  (domino, some(beside)) = lines[0].trim_prefix("Find the ").cut('.') else panic("it has a period")
+  var desk = copy self
+  for sentence in lines[1..max(lines.size - 1, 1)] {
+    wrong = try desk.ruled_out_by(sentence)
+    desk.open.retain(spot => spot != wrong)
+  }
+
+  reason = if lines.size == 1 { beside.trim_start() } else { lines[lines.size - 1] }
+  subject = match reason.words().list() {
+    ["It", "fits", "in", "only", "one", "place."] => domino
+    ["Then", "the", name, "fits", "in", "only", "one", "place."] => name
+    [.., square, "has", "one", "partner", "left."] => square
+    else => panic("it gives one of the two reasons")
+  }
+
+  [spot] = desk.spots_for(subject) else return none
+  if @name(spot) == domino { spot } else { none }
+}
+
+// Each hint's rule-outs come from the steps before its domino, in their order, and one is reworded
+// only if it's no longer true.
+fn expect_rule_outs_from(steps: [Step], grid: Grid, desk: Desk, sentences: [Text]) {
+  var left = copy desk, used = 0
+  for step in steps {
+    :rule_out(dead_end) = step else continue
+    original = describe_dead_end(grid, dead_end, :lettered)
+    subject = original.cut('.').0
+    if sentences.get(used) is some(sentence) and sentence.starts_with("{subject}.") {
+      expect sentence == original or left.ruled_out_by(original) is none
+      used += 1
+    }
+
+    left.open.retain(spot => spot != desk.read_domino(subject))
+  }
+
+  expect used == sentences.size
+}
+
+fn expect_good_hints(set: Int, is_frame: Bool, grade: Grade, seed: Int) {
+  shape = usual_shape(set, is_frame)
+  made = puzzle_for(set, shape, grade, seed)
+  numbers = numbers_of(made, shape)
+  hints = printed_hints(made)
+  var desk = Desk { numbers, highest: set, open: model.all_spots(numbers) }, drawn = List<Spot>()
+  for at, step in made.steps {
+    :lay(forced) = step else continue
+    lines = hints[drawn.size]
+    spot = desk.follow(lines) else panic("every sentence is true")
+
+    // It's the domino that --explain draws next, for the same reason.
+    Place { first, second } = forced.place
+    expect spot == ((first.row, first.column), (second.row, second.column))
+    words = lines[lines.size - 1].words().list()
+    match forced.need {
+      :square(square) => expect read_square(words[words.size - 5]) == (square.row, square.column)
+      :tile(_) => expect words.last() == "place."
+    }
+
+    rule_outs = lines.filter(line => line.starts_with("Rule out "))
+    expect lines.size == if rule_outs.is_empty() { 1 } else { rule_outs.size + 2 }
+    expect_rule_outs_from(made.steps[..at], made.grid, desk, rule_outs)
+    for sentence in rule_outs {
+      expect desk.follow(lines.filter(line => line != sentence)) is none
+      expect sentence.count("would") <= match grade {
+        :easy => 0
+        :medium => 1
+        :hard => 3
+      }
+    }
+
+    desk = desk.after(spot)
+    drawn.push(spot)
+  }
+
+  expect drawn.size == hints.size and drawn.sorted() == key_of(made)
+}
+
+type SmallSet = Int where 4 <= it <= 6
+
+test "each hint stands alone, leads to its domino and has nothing to spare" (
+  set: SmallSet,
+  is_frame: Bool,
+  grade: Grade,
+  seed: u32,
+) {
+  set_time_limit(120s)
+  expect_good_hints(set, is_frame, grade, seed)
+}
+
+// Only a hard puzzle has rule-outs that can go stale, and about one in six of these does.
+test "the hints hold in many small hard puzzles" {
+  set_time_limit(120s)
+  expect_good_hints(4, is_frame: false, grade: :hard, seed: each(0..60))
+}
+
+test "the hints hold with two-digit numbers and rows" {
+  set_time_limit(120s)
+  expect_good_hints(10, is_frame: each(false, true), grade: each(Grade.all), seed: 1)
+}
+
+fn expect_in_hard_hint(set: Int, seed: Int, number: Int, sentence: Str) {
+  expect_good_hints(set, is_frame: false, grade: :hard, seed)
+  expect printed_hints(puzzle_for(set, usual_shape(set, false), :hard, seed))[number - 1]
+    .has(sentence)
+}
+
+test "a domino that's been drawn since is no longer forced" {
+  // In --explain, this would first force the 0-2 at C4 and D4.
+  expect_in_hard_hint(
+    3,
+    8,
+    4,
+    "Rule out the 0-3 at A2 and B2. It would leave no place for the 2-3.",
+  )
+}
+
+test "where a forced domino has lost its place, what forced it is stranded" {
+  // In --explain, these would force the 2-3 at C1 and D1, and the 0-3 at A1 and B1.
+  expect_in_hard_hint(3, 21, 4, "Rule out the 0-1 at B1 and B2. It would strand C1.")
+  expect_in_hard_hint(
+    3,
+    34,
+    3,
+    "Rule out the 0-1 at E2 and E3. It would leave no place for the 0-3.",
+  )
+}
+
+test "a domino that only led to one that's been drawn isn't blamed for what's stranded" {
+  // In --explain, this would force the 1-2 at A5 and B5, and then the 3-4 at A4 and B4.
+  expect_in_hard_hint(4, 441, 4, "Rule out the 2-4 at F2 and F3. It would strand F4.")
+}
