@@ -108,7 +108,7 @@ fn run(options: Options) {
   }
 
   if options.out is some(file) {
-    plan = page.plan(options.set, shape.outer, options.paper)
+    plan = page.plan(options.set, shape.outer, options.paper, has_labels: options.hints)
     svg = sheet.draw(made, shape, plan, seed, options.pages)
     io.save(file.path(), svg) catch e { fail Failure.not_saved("{e}") }
     paragraphs.push("Saved {file.text()}, for {plan.paper_size(options.paper)} paper.")

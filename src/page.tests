@@ -8,7 +8,8 @@ test "sets up to double-nine fit ordinary paper, as a rectangle or a frame" {
   set = each(2..=9)
   paper = each(Paper.all)
   frame = standard_frame(set) else panic("the set has a frame")
-  expect plan(set, each(frame, standard_rectangle(set)).outer, paper).width == paper.width
+  outer = each(frame, standard_rectangle(set)).outer
+  expect plan(set, outer, paper, has_labels: each(false, true)).width == paper.width
 }
 
 test "larger sets get larger paper" {
@@ -21,7 +22,7 @@ test "the usual puzzle's numbers are over 30 points" {
 }
 
 test "every board finds some paper" (set: DominoSet, outer: Extent, paper: Paper) {
-  expect plan(set, outer, paper).square >= 30
+  expect plan(set, outer, paper, has_labels: each(false, true)).square >= 30
 }
 
 test "paper grows by doubling" {

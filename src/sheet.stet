@@ -2,9 +2,13 @@
 import markup
 import ./grade { Grade }
 import ./grid { Grid }
-import ./page { Plan, checklist_heading, header_bottom, margin, min_font, tile_gap }
+import ./page {
+  Plan, checklist_heading, column_band, header_bottom, label_height, label_width, margin, min_font,
+  row_band, tile_gap,
+}
 import ./puzzle { Puzzle }
 import ./shapes { Extent, Place, Shape, Square, places_among }
+import ./square_names { column_name, row_name }
 import ./tiles { DominoSet, Tile, full_set, set_name }
 
 pub type Pages = both | puzzle | key
@@ -55,7 +59,8 @@ fn puzzle_page(grid: Grid, shape: Shape, plan: Plan, caption: Str, grade: Grade)
   area = board_area(plan, shape.outer)
   board = Html.join([edges(area, shape), corner_dots(area, grid), numbers(area, grid, plan)])
   list = checklist(grid.set, plan, area.y(shape.outer.rows))
-  "{heading}<g id=\"puzzle\">\n{board}</g>\n<g id=\"checklist\">\n{list}</g>\n"
+  names = square_labels(plan, shape.outer)
+  "{heading}{names}<g id=\"puzzle\">\n{board}</g>\n<g id=\"checklist\">\n{list}</g>\n"
 }
 
 // The key has the same size and position as the puzzle, to make them easy to compare.
@@ -66,7 +71,8 @@ fn key_page(made: Puzzle, outer: Extent, plan: Plan, caption: Str) -> Html {
   ])
   area = board_area(plan, outer)
   borders = made.key.map(place => border(area, place))
-  "{heading}<g id=\"key\">\n{borders}{numbers(area, made.grid, plan)}</g>\n"
+  names = square_labels(plan, outer)
+  "{heading}{names}<g id=\"key\">\n{borders}{numbers(area, made.grid, plan)}</g>\n"
 }
 
 fn tip(grid: Grid, grade: Grade) -> Text {
@@ -107,18 +113,49 @@ fn header(plan: Plan, title: Str, caption: Str, lines: [Str]) -> Html {
 }
 
 // Where the board's squares are on the page.
-type Area { left: Int, square: Int }
+type Area { left: Int, top: Int, square: Int }
 
 fn board_area(plan: Plan, outer: Extent) -> Area {
-  Area { left: (plan.width - outer.columns * plan.square) / 2, square: plan.square }
+  left = (plan.width + label_width(plan.has_labels) - outer.columns * plan.square) / 2
+  Area { left, top: header_bottom + label_height(plan.has_labels), square: plan.square }
 }
 
 fn Area.x(self, column: Int) -> Int { @left + column * @square }
-fn Area.y(self, row: Int) -> Int { header_bottom + row * @square }
+fn Area.y(self, row: Int) -> Int { @top + row * @square }
 
 fn Area.outline(self, corner: Square, extent: Extent, fill: Str) -> Html {
   """
     <rect x="{@x(corner.column)}" y="{@y(corner.row)}" width="{extent.columns * @square}" height="{extent.rows * @square}" rx="6" fill="{fill}" stroke="black" stroke-width="3"></rect>
+
+    """
+}
+
+// Labels are in plain type on gray bands, so that they aren't taken for the board's bold numbers.
+fn square_labels(plan: Plan, outer: Extent) -> Html {
+  if not plan.has_labels { return "" }
+
+  area = board_area(plan, outer)
+  left = area.left - label_width(plan.has_labels)
+  var parts: List<Html> = [
+    band(area.left, header_bottom, outer.columns * area.square, column_band),
+    band(left, area.top, row_band, outer.rows * area.square),
+  ]
+  for column in 0..outer.columns {
+    baseline = centered_baseline(header_bottom, column_band, min_font)
+    parts.push(text(area.x(column) + area.square / 2, baseline, column_name(column)))
+  }
+
+  for row in 0..outer.rows {
+    baseline = centered_baseline(area.y(row), area.square, min_font)
+    parts.push(text(left + row_band / 2, baseline, row_name(row)))
+  }
+
+  "<g class=\"labels\">\n{parts}</g>\n"
+}
+
+fn band(x: Int, y: Int, width: Int, height: Int) -> Html {
+  """
+    <rect x="{x}" y="{y}" width="{width}" height="{height}" fill="#d8d8d8" stroke="none"></rect>
 
     """
 }
@@ -197,9 +234,14 @@ fn listed_tile(x: Int, y: Int, plan: Plan, tile: Tile) -> Html {
     """
 }
 
-// Centers a number in a square. Digits are about 0.7 of their font's size tall.
+// Centers a number in a square.
 fn number(left: Int, top: Int, side: Int, font: Int, pips: Int) -> Html {
-  bold_text(left + side / 2, top + (10 * side + 7 * font + 10) / 20, font, "{pips}")
+  bold_text(left + side / 2, centered_baseline(top, side, font), font, "{pips}")
+}
+
+// Digits and capitals are about 0.7 of their font's size tall.
+fn centered_baseline(top: Int, height: Int, font: Int) -> Int {
+  top + (10 * height + 7 * font + 10) / 20
 }
 
 fn bold_text(x: Int, baseline: Int, font: Int, content: Str) -> Html {

@@ -4,7 +4,7 @@ import ./model
 import ./page { Paper }
 import ./samples { frame, key_of, numbers_of, puzzle_for, rectangle, usual_shape }
 import ./svg_reader {
-  Outline, Page, attribute, between, expect_readable, group, labels, outlines, pages_of,
+  Outline, Page, attribute, bands, between, expect_readable, group, labels, outlines, pages_of,
   read_borders, read_numbers,
 }
 
@@ -225,4 +225,68 @@ test "both pages give the puzzle's own grade, set and number, and words that sui
   words = words_on(front)
   expect words.size == 6 and words[..2] == ["Find the Hidden Dominoes", caption]
   expect words[4].starts_with(advice)
+}
+
+// Counts off the columns as the ticket does: A to Z without I or O, and then AA, AB and so on.
+fn column_names(count: Int) -> List<Text> {
+  alphabet = "A B C D E F G H J K L M N P Q R S T U V W X Y Z".words().map(letter => Text(letter))
+  names = alphabet + alphabet.flat_map(first => alphabet.map(second => first + second))
+  names[..count]
+}
+
+// Each column's letter is right above it and each row's number at its left, in a different style.
+fn expect_labeled(printed: Page, board_id: Str, outer: Extent) {
+  [above, beside] = bands(printed.content) else panic("it has two bands")
+  letters = labels(printed.content).filter(label => above.holds(label))
+  rows = labels(printed.content).filter(label => beside.holds(label))
+  expect letters.map(label => label.content) == column_names(outer.columns)
+  expect rows.map(label => label.content) == List.filled_by(outer.rows, row => "{row + 1}")
+
+  figures = labels(group(printed.content, board_id))
+  expect letters.map(label => label.x) == Set.of(figures.map(label => label.x)).keys().sorted()
+  for at, baseline in Set.of(figures.map(label => label.y)).keys().sorted() {
+    expect ((rows[at].y - rows[at].font * 7 / 20) - (baseline - figures[0].font * 7 / 20)).abs()
+      <= 1
+  }
+
+  expect figures.all(label => label.is_bold and label.x > beside.x + beside.width)
+  expect figures.all(label => label.y > above.y + above.height)
+  expect not (letters + rows).any(label => label.is_bold)
+
+  // There's a space between any two letters' names, so that they don't read as one.
+  for at in 1..letters.size {
+    before = letters[at - 1].ink()
+    expect letters[at].ink().x - (before.x + before.width) >= 5
+  }
+}
+
+fn expect_labeled_sheet(set: DominoSet, shape: Shape, paper: Paper) {
+  made = puzzle_for(set, shape, :easy, 1)
+  svg = draw(made, shape, page.plan(set, shape.outer, paper, has_labels: true), 1, :both)
+  expect_readable_sheet(svg)
+  expect read_numbers(group(svg, "puzzle"), shape.outer) == numbers_of(made, shape)
+  expect read_borders(group(svg, "key")) == key_of(made)
+
+  printed = pages_of(svg)
+  expect_labeled(printed[0], "puzzle", shape.outer)
+  expect_labeled(printed[printed.size - 1], "key", shape.outer)
+}
+
+test "with labels, every set's puzzle and key name their rows and columns, and stay readable" {
+  set_time_limit(120s)
+  set = each(1..=18)
+  expect_labeled_sheet(set, usual_shape(set, is_frame: each(false, true)), each(Paper.all))
+}
+
+test "the widest, tallest and emptiest boards have room for their labels" {
+  set_time_limit(120s)
+  (set, shape) = each(
+    (1, rectangle(1, 6)),
+    (6, rectangle(28, 2)),
+    (9, rectangle(110, 1)),
+    (18, rectangle(380, 1)),
+    (18, rectangle(1, 380)),
+    (18, frame(96, 96, 94, 94)),
+  )
+  expect_labeled_sheet(set, shape, each(Paper.all))
 }

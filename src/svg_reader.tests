@@ -2,7 +2,7 @@
 import ./model { Numbers, Spot }
 import ./shapes { Extent }
 
-pub data Label { x: Int, y: Int, font: Int, content: Text }
+pub data Label { x: Int, y: Int, font: Int, is_bold: Bool, content: Text }
 pub data Outline { x: Int, y: Int, width: Int, height: Int }
 
 pub fn Outline.holds(self, label: Label) -> Bool {
@@ -25,12 +25,19 @@ pub fn labels(svg: Str) -> List<Label> {
     x: attribute(line, "x"),
     y: attribute(line, "y"),
     font: attribute(line, "font-size"),
+    is_bold: line.cut('>').0.contains("font-weight=\"bold\""),
     content: between(line, ">", "<"),
   })
 }
 
-pub fn outlines(svg: Str) -> List<Outline> {
-  svg.lines().filter(line => line.starts_with("<rect x=")).map(line => Outline {
+pub fn outlines(svg: Str) -> List<Outline> { rectangles(svg, has_stroke: true) }
+
+// A band is shading with no edge.
+pub fn bands(svg: Str) -> List<Outline> { rectangles(svg, has_stroke: false) }
+
+fn rectangles(svg: Str, has_stroke: Bool) -> List<Outline> {
+  drawn = svg.lines().filter(line => line.starts_with("<rect x="))
+  drawn.filter(line => line.contains(" stroke=\"none\"") != has_stroke).map(line => Outline {
     x: attribute(line, "x"),
     y: attribute(line, "y"),
     width: attribute(line, "width"),
@@ -164,6 +171,10 @@ fn expect_visible(page: Page) {
       expect line.contains(" stroke=\"black\"") and is_pale(fill)
       expect fill == "none" or not inked.any(ink => ink.overlaps(outline))
     }
+
+    if bands(line) is [band] {
+      expect is_pale(between(line, " fill=\"", "\"")) and not inked.any(ink => ink.overlaps(band))
+    }
   }
 }
 
@@ -175,12 +186,15 @@ fn is_pale(color: Str) -> Bool {
 
 // Everything is large print and half an inch from the paper's edge, and nothing is written over
 // anything else. A number lies inside an outline or outside it, and words lie outside them all.
+// A band is clear of the outlines, and any print that's on it is wholly on it.
 pub fn expect_readable(page: Page) {
   expect_visible(page)
 
   printable = Outline { x: 36, y: 36, width: page.width - 72, height: page.height - 72 }
   drawn = outlines(page.content)
-  expect drawn.all(outline => printable.surrounds(outline))
+  shaded = bands(page.content)
+  expect (drawn + shaded).all(outline => printable.surrounds(outline))
+  expect not shaded.any(band => drawn.any(outline => outline.overlaps(band)))
 
   var inked = List<Outline>()
   for label in labels(page.content) {
@@ -190,8 +204,10 @@ pub fn expect_readable(page: Page) {
     expect drawn.all(
       outline => not outline.overlaps(ink) or (label.is_number() and outline.surrounds(ink))
     )
+    expect shaded.all(band => not band.overlaps(ink) or band.surrounds(ink))
     inked.push(ink)
   }
 
-  expect inked.size == page.content.count("<text") and drawn.size == page.content.count("<rect")
+  expect inked.size == page.content.count("<text")
+  expect drawn.size + shaded.size == page.content.count("<rect")
 }
