@@ -9,6 +9,7 @@ pub table Paper | width: Int | height: Int {
 }
 
 pub const min_font = 18
+pub const line_height = 24
 pub const margin = 36
 
 // The title and the instructions end here.

@@ -2,7 +2,7 @@
 import ./hints { Hint }
 import ./puzzle { Puzzle }
 import ./shapes { Coordinate, Extent, Place, Square }
-import ./wording { HintText, describe_hint, describe_step }
+import ./wording { describe_hint, describe_step }
 
 // The numbers alone, in rows and columns.
 pub fn numbers(puzzle: Puzzle, outer: Extent) -> Text {
@@ -56,11 +56,8 @@ pub fn steps(puzzle: Puzzle) -> Text {
 pub fn hint_list(puzzle: Puzzle, hints: [Hint]) -> Text {
   var text = "Hints\n"
   for at, hint in hints {
-    HintText { lead, beside, below } = describe_hint(puzzle.grid, hint)
-    text.add("{at + 1}. {lead}")
-    if beside is some(reason) { text.add(" {reason}") }
-    text.add("\n")
-    for line in below { text.add("   {line}\n") }
+    lines = describe_hint(puzzle.grid, hint).join("\n   ")
+    text.add("{at + 1}. {lines}\n")
   }
 
   text

@@ -3,8 +3,8 @@ import markup
 import ./grade { Grade }
 import ./grid { Grid }
 import ./page {
-  Plan, checklist_heading, column_band, header_bottom, label_height, label_width, margin, min_font,
-  row_band, tile_gap,
+  Plan, checklist_heading, column_band, header_bottom, label_height, label_width, line_height,
+  margin, min_font, row_band, tile_gap,
 }
 import ./puzzle { Puzzle }
 import ./shapes { Extent, Place, Shape, Square, places_among }
@@ -14,7 +14,6 @@ import ./tiles { DominoSet, Tile, full_set, set_name }
 pub type Pages = both | puzzle | key
 
 const title_font = 30
-const line_height = 24
 
 // `seed` is printed on both pages, so that a loose key can be matched to its puzzle.
 pub fn draw(made: Puzzle, shape: Shape, plan: Plan, seed: Int, pages: Pages) -> Text {

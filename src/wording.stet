@@ -17,9 +17,7 @@ pub fn describe_step(grid: Grid, step: Step) -> Text {
 
 // A hint names its domino, and gives the reason on the same line unless rule-outs have to come
 // first. Then each of those has a line below it, and so does the reason.
-pub data HintText { lead: Text, beside: Text? = none, below: List<Text> = [] }
-
-pub fn describe_hint(grid: Grid, hint: Hint) -> HintText {
+pub fn describe_hint(grid: Grid, hint: Hint) -> List<Text> {
   tile = grid.tile_at(hint.find.place) else panic("a step's places are on the board")
   lead = "Find the {tile}."
   reason = match hint.find.need {
@@ -28,9 +26,9 @@ pub fn describe_hint(grid: Grid, hint: Hint) -> HintText {
     :tile(_) => "the {tile} fits in only one place."
   }
 
-  if hint.rule_outs.is_empty() { return HintText { lead, beside: reason } }
+  if hint.rule_outs.is_empty() { return ["{lead} {reason}"] }
   rule_outs = hint.rule_outs.map(dead_end => describe_dead_end(grid, dead_end, :lettered))
-  HintText { lead, below: rule_outs + ["Then {reason}"] }
+  [lead] + rule_outs + ["Then {reason}"]
 }
 
 fn describe_forced(grid: Grid, forced: Forced) -> Text {
