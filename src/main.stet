@@ -30,7 +30,8 @@ data Options {
   paper: Paper = :letter,  // the paper to fit the sheet to
 }
   where hole is none or size is not none, "--hole needs --size",
-    not frame or size is none or hole is not none, "--frame with --size needs --hole"
+    not frame or size is none or hole is not none, "--frame with --size needs --hole",
+    hints or pages != :hints, "--pages hints needs --hints"
 
 Options is cli.Cli {
   set as "--set N",
@@ -84,7 +85,7 @@ fn run(options: Options) {
     }
   }
 
-  claim before sheet.draw(made, shape, plan, _, _) {
+  claim before sheet.draw(made, shape, plan, _, _, _) {
     is_puzzle_asked_for(options, shape, made) and page.fits(plan, options.set, shape.outer)
   }
 
@@ -109,7 +110,7 @@ fn run(options: Options) {
 
   if options.out is some(file) {
     plan = page.plan(options.set, shape.outer, options.paper, has_labels: options.hints)
-    svg = sheet.draw(made, shape, plan, seed, options.pages)
+    svg = sheet.draw(made, shape, plan, seed, options.pages, hints)
     io.save(file.path(), svg) catch e { fail Failure.not_saved("{e}") }
     paragraphs.push("Saved {file.text()}, for {plan.paper_size(options.paper)} paper.")
   }

@@ -2,7 +2,7 @@
 import server/scenarios { CommandResult, read_file, run_command, write_file }
 import ./model
 import ./svg_reader {
-  between, expect_readable, group, labels, pages_of, read_borders, read_numbers,
+  Label, Page, bands, between, expect_readable, group, labels, pages_of, read_borders, read_numbers,
 }
 
 fn with_tool(scene: fn()) { scenarios.run(main, autostart: false, scene) }
@@ -88,6 +88,8 @@ test "a wrong option is explained" with scenarios {
     ("--size big", "such as 8x7"),
     ("--hole 2x2", "--hole needs --size"),
     ("--frame --size 9x9", "needs --hole"),
+    ("--seed 1 --pages hints -o hints.svg", "--pages hints needs --hints"),
+    ("--pages hints", "--pages hints needs --hints"),
   )
   with_tool(() => {
     result = run_command(arguments)
@@ -528,5 +530,103 @@ test "double-nine's hints have two-digit rows, and its sheet fits letter paper" 
 
       """
     expect run_command("--set 9 --seed 7 --hints -o nine.svg") == CommandResult { stdout }
+  })
+}
+
+test "--pages hints still prints the numbers and the hints" with scenarios {
+  with_tool(() => {
+    stdout = """
+      Puzzle 92: medium, double-six set, 8x7 rectangle
+
+      2  5  0  1  4  5  3  3
+      4  3  3  4  6  3  5  6
+      0  0  3  2  5  0  5  1
+      0  6  6  6  2  2  4  1
+      4  2  0  5  3  1  4  1
+      5  2  0  0  2  6  1  5
+      6  1  6  3  2  4  1  4
+
+      Hints
+      1. Find the 0-1. It fits in only one place.
+      2. Find the 1-3. It fits in only one place.
+      3. Find the 1-2. It fits in only one place.
+      4. Find the 5-6. A7 has one partner left.
+      5. Find the 4-4. It fits in only one place.
+      6. Find the 5-5. It fits in only one place.
+      7. Find the 2-4.
+         Rule out the 0-5 at E3 and F3. It would strand D5.
+         Rule out the 2-5 at A1 and B1. It would strand E3.
+         Then A1 has one partner left.
+      8. Find the 3-5. B1 has one partner left.
+      9. Find the 4-5. F1 has one partner left.
+      10. Find the 3-3. G1 has one partner left.
+      11. Find the 3-4. C2 has one partner left.
+      12. Find the 3-6. E2 has one partner left.
+      13. Find the 1-6. H2 has one partner left.
+      14. Find the 0-0.
+         Rule out the 0-0 at A3 and A4. It would leave no place for the 0-4.
+         Then A3 has one partner left.
+      15. Find the 2-3. C3 has one partner left.
+      16. Find the 2-5.
+         Rule out the 0-5 at E3 and F3. It would strand D5.
+         Then E3 has one partner left.
+      17. Find the 0-2. F3 has one partner left.
+      18. Find the 6-6. D4 has one partner left.
+      19. Find the 1-1. H4 has one partner left.
+      20. Find the 0-4. A5 has one partner left.
+      21. Find the 2-6. B4 has one partner left.
+      22. Find the 0-5. C5 has one partner left.
+      23. Find the 0-6. C6 has one partner left.
+      24. Find the 0-3. D6 has one partner left.
+      25. Find the 2-2. E6 has one partner left.
+      26. Find the 4-6. F6 has one partner left.
+      27. Find the 1-5. G6 has one partner left.
+      28. Find the 1-4. G7 has one partner left.
+
+      Saved hints.svg, for 210 x 297 mm paper.
+
+      """
+    expect run_command("--grade medium --seed 92 --hints --pages hints --paper a4 -o hints.svg")
+      == CommandResult { stdout }
+  })
+}
+
+fn saved_pages(arguments: Str) -> List<Page> {
+  expect run_command("{arguments} -o a.svg").exit_code == 0
+  pages_of(read_file("a.svg") else panic("it was saved"))
+}
+
+fn look_of(part: Page) -> (Int, Int, List<Label>) {
+  (part.width, part.height, labels(part.content))
+}
+
+test "the hint pages lie between the puzzle and the key, and each kind can be saved alone"
+    with scenarios {
+  set_time_limit(120s)
+  board = each("--grade medium", "--paper a4", "--size 28x2")
+  with_tool(() => {
+    [front, hint_pages, back, both] = ["puzzle", "hints", "key", "both"].map(pages => {
+      saved_pages("{board} --seed 92 --hints --pages {pages}").map(part => look_of(part))
+    }) else panic("there are four")
+
+    expect front.map(look => look.2[0].content) == ["Find the Hidden Dominoes"]
+    expect not hint_pages.is_empty() and hint_pages.all(look => look.2[0].content == "Hints")
+    expect back.map(look => look.2[0].content) == ["Answer Key"]
+    expect both == front + hint_pages + back
+    expect [front[0], back[0]].all(look => look.2.any(label => label.content == "H"))
+  })
+}
+
+test "--hints changes neither the puzzle nor --explain, and without it there are no labels" (
+  grade: Grade,
+  seed: u32,
+) with scenarios {
+  set_time_limit(120s)
+  with_tool(() => {
+    arguments = "--set 4 --grade {grade} --seed {seed} --explain"
+    (before, some(rest)) =
+      run_command("{arguments} --hints").stdout.cut_text("Hints\n") else panic("it prints hints")
+    expect run_command(arguments).stdout == before + (rest.cut_text("\n\n").1 else "")
+    expect saved_pages(arguments).map(part => bands(part.content).size) == [0, 0]
   })
 }

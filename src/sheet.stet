@@ -1,7 +1,10 @@
-// Draws the large-print sheet as SVG: a page with the puzzle and its checklist, and then the key.
+// Draws the large-print sheet as SVG: a page with the puzzle and its checklist, any pages of hints,
+// and then the key.
 import markup
 import ./grade { Grade }
 import ./grid { Grid }
+import ./hint_layout { PlacedLine, place_lines, wrap_hint }
+import ./hints { Hint }
 import ./page {
   Plan, checklist_heading, column_band, header_bottom, label_height, label_width, line_height,
   margin, min_font, row_band, tile_gap,
@@ -10,20 +13,30 @@ import ./puzzle { Puzzle }
 import ./shapes { Extent, Place, Shape, Square, places_among }
 import ./square_names { column_name, row_name }
 import ./tiles { DominoSet, Tile, full_set, set_name }
+import ./wording { describe_hint }
 
-pub type Pages = both | puzzle | key
+pub type Pages = both | puzzle | hints | key
 
 const title_font = 30
+const digit_width = 10  // A period and a space together are as wide.
 
-// `seed` is printed on both pages, so that a loose key can be matched to its puzzle.
-pub fn draw(made: Puzzle, shape: Shape, plan: Plan, seed: Int, pages: Pages) -> Text {
+// `seed` is printed on every page, so that a loose one can be matched to its puzzle.
+pub fn draw(
+  made: Puzzle,
+  shape: Shape,
+  plan: Plan,
+  seed: Int,
+  pages: Pages,
+  hints: [Hint] = [],
+) -> Text {
   caption = "{made.grade.title} · {set_name(made.grid.set)} set · puzzle {seed}"
   var drawn = List<Html>()
-  if pages != :key {
+  if pages is :both | :puzzle {
     drawn.push(puzzle_page(made.grid, shape, plan, caption, made.grade))
   }
 
-  if pages != :puzzle { drawn.push(key_page(made, shape.outer, plan, caption)) }
+  if pages is :both | :hints { drawn += hint_pages(made.grid, hints, plan, caption) }
+  if pages is :both | :key { drawn.push(key_page(made, shape.outer, plan, caption)) }
 
   var stacked = List<Html>()
   for at, content in drawn {
@@ -60,6 +73,45 @@ fn puzzle_page(grid: Grid, shape: Shape, plan: Plan, caption: Str, grade: Grade)
   list = checklist(grid.set, plan, area.y(shape.outer.rows))
   names = square_labels(plan, shape.outer)
   "{heading}{names}<g id=\"puzzle\">\n{board}</g>\n<g id=\"checklist\">\n{list}</g>\n"
+}
+
+const how_to_use_hints: List<Text> = [
+  "Read down to the first domino that is not crossed off,",
+  "and follow just that hint. A1 means column A, row 1.",
+  "If a hint does not work, then one of the dominoes",
+  "that you have drawn is misplaced.",
+]
+
+fn hint_pages(grid: Grid, hints: [Hint], plan: Plan, caption: Str) -> List<Html> {
+  wrapped = List.filled_by(hints.size, at => {
+    wrap_hint(at + 1, describe_hint(grid, hints[at]), plan.width)
+  })
+
+  placed = place_lines(wrapped, plan.height)
+  last = placed.last() else return []
+  count = last.page + 1
+
+  var drawn = List<Html>()
+  for at in 0..count {
+    var intro: List<Text> = ["Page {at + 1} of {count}"]
+    if at == 0 { intro += how_to_use_hints }
+    heading = header(plan, "Hints", caption, intro.map(line => line[..]))
+    lines = placed.filter(line => line.page == at).map(line => hint_line(line))
+    drawn.push("{heading}<g class=\"hints\">\n{lines}</g>\n")
+  }
+
+  drawn
+}
+
+// Only the domino to find is bold. Its number hangs to the left, so the dominoes form a column.
+fn hint_line(placed: PlacedLine) -> Html {
+  line = placed.line
+  baseline = placed.top + min_font
+  number = line.number else return text_from(line.left, baseline, "{line.words}")
+
+  (lead, some(rest)) = line.words.cut('.') else panic("a hint's first sentence fits on a line")
+  left = line.left - digit_width * "{number}.".size
+  text_from(left, baseline, "{number}. <tspan font-weight=\"bold\">{lead}.</tspan>{rest}")
 }
 
 // The key has the same size and position as the puzzle, to make them easy to compare.
@@ -251,4 +303,9 @@ fn bold_text(x: Int, baseline: Int, font: Int, content: Str) -> Html {
 
 fn text(x: Int, baseline: Int, content: Str) -> Html {
   "<text x=\"{x}\" y=\"{baseline}\" font-size=\"{min_font}\">{content}</text>\n"
+}
+
+// This begins at `left`, where other text is centered.
+fn text_from(left: Int, baseline: Int, content: Html) -> Html {
+  "<text x=\"{left}\" y=\"{baseline}\" font-size=\"{min_font}\" text-anchor=\"start\">{content}</text>\n"
 }

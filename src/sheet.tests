@@ -1,7 +1,9 @@
 // These tests read the drawn sheet back by where things are on it, as a person would.
 import ./board { standard_rectangle }
+import ./hints { hints_for }
 import ./model
 import ./page { Paper }
+import ./plain_text
 import ./samples { frame, key_of, numbers_of, puzzle_for, rectangle, usual_shape }
 import ./svg_reader {
   Outline, Page, attribute, bands, between, expect_readable, group, labels, outlines, pages_of,
@@ -249,9 +251,9 @@ fn expect_labeled(printed: Page, board_id: Str, outer: Extent) {
       <= 1
   }
 
-  expect figures.all(label => label.is_bold and label.x > beside.x + beside.width)
+  expect figures.all(label => label.bold == label.content and label.x > beside.x + beside.width)
   expect figures.all(label => label.y > above.y + above.height)
-  expect not (letters + rows).any(label => label.is_bold)
+  expect (letters + rows).all(label => label.bold == "")
 
   // There's a space between any two letters' names, so that they don't read as one.
   for at in 1..letters.size {
@@ -289,4 +291,86 @@ test "the widest, tallest and emptiest boards have room for their labels" {
     (18, frame(96, 96, 94, 94)),
   )
   expect_labeled_sheet(set, shape, each(Paper.all))
+}
+
+// Reads the hint pages back, and returns the pages that each hint is on.
+fn expect_hint_pages(
+  set: DominoSet,
+  shape: Shape,
+  grade: Grade,
+  seed: Int,
+  paper: Paper,
+) -> List<List<Int>> {
+  made = puzzle_for(set, shape, grade, seed)
+  plan = page.plan(set, shape.outer, paper, has_labels: true)
+  given = hints_for(made)
+  svg = draw(made, shape, plan, seed, :hints, given)
+  printed = pages_of(svg)
+
+  var lines = List<Text>(), pages_used = List<List<Int>>(), heights = List<Int>()
+  for at, part in printed {
+    expect_readable(part)
+    expect (part.top, part.width, part.height) == (at * plan.height, plan.width, plan.height)
+    heading = labels(part.content).filter(label => label.is_centered).map(label => label.content)
+    expect heading[..3]
+      == ["Hints", between(svg, "<title>", "</title>"), "Page {at + 1} of {printed.size}"]
+    expect heading.join(" ").contains("is misplaced") == (at == 0)
+
+    for label in labels(part.content)
+        .filter(label => not label.is_centered)
+        .sorted_by(label => label.y) {
+      // The domino to find is bold, and nothing else is.
+      if label.content.strip_prefix("{pages_used.size + 1}. ") is some(first) {
+        expect label.bold == "{first.cut('.').0}." and label.bold.starts_with("Find the ")
+        pages_used.push([])
+        heights.push(0)
+      } else {
+        expect label.bold == ""
+      }
+
+      if label.x > hint_layout.sentence_left {
+        lines[lines.size - 1] += " {label.content}"
+      } else {
+        lines.push(label.content)
+      }
+
+      pages_used[pages_used.size - 1].push_unique(at)
+      heights[heights.size - 1] += 24
+    }
+  }
+
+  expect lines == plain_text.hint_list(made, given).lines()[1..].map(line => Text(line.trim()))
+  for at, used in pages_used {
+    expect used.size == 1 or heights[at] > plan.height - 140 - 36
+  }
+
+  pages_used
+}
+
+test "the hint pages read as the printed hints do, in large print" (
+  set: SmallSet,
+  is_frame: Bool,
+  grade: Grade,
+  seed: u32,
+  paper: Paper,
+) {
+  set_time_limit(120s)
+  _ = expect_hint_pages(set, usual_shape(set, is_frame), grade, seed, paper)
+}
+
+test "the hint pages hold the longest numbers and names, on the puzzle's paper" {
+  set_time_limit(120s)
+  (set, shape, grade) = each(
+    (1, rectangle(3, 2), Grade.easy),
+    (9, rectangle(11, 10), Grade.hard),
+    (13, rectangle(15, 14), Grade.medium),
+    (18, rectangle(380, 1), Grade.easy),
+    (18, rectangle(1, 380), Grade.easy),
+  )
+  _ = expect_hint_pages(set, shape, grade, 4_294_967_295, each(Paper.all))
+}
+
+test "a hint that's longer than a page is split, and loses nothing" {
+  set_time_limit(120s)
+  expect expect_hint_pages(5, rectangle(7, 6), :hard, 65, each(Paper.all))[0].size > 1
 }

@@ -2,7 +2,9 @@
 import ./model { Numbers, Spot }
 import ./shapes { Extent }
 
-pub data Label { x: Int, y: Int, font: Int, is_bold: Bool, content: Text }
+// `x` is the middle of centered text, and otherwise its left end. `bold` is the part that's bold.
+pub data Label { x: Int, y: Int, font: Int, is_centered: Bool, content: Text, bold: Text }
+
 pub data Outline { x: Int, y: Int, width: Int, height: Int }
 
 pub fn Outline.holds(self, label: Label) -> Bool {
@@ -20,13 +22,17 @@ pub fn attribute(line: Str, name: Str) -> Int {
 
 pub fn group(svg: Str, id: Str) -> Text { between(svg, "<g id=\"{id}\">", "</g>") }
 
+const bold_start = " font-weight=\"bold\">"
+const bold_span = "<tspan font-weight=\"bold\">"
+
 pub fn labels(svg: Str) -> List<Label> {
   svg.lines().filter(line => line.starts_with("<text ")).map(line => Label {
     x: attribute(line, "x"),
     y: attribute(line, "y"),
     font: attribute(line, "font-size"),
-    is_bold: line.cut('>').0.contains("font-weight=\"bold\""),
-    content: between(line, ">", "<"),
+    is_centered: not line.contains(" text-anchor=\"start\""),
+    content: between(line, ">", "</text>").replace(bold_span, "").replace("</tspan>", ""),
+    bold: if line.contains(bold_start) { between(line, bold_start, "<") } else { "" },
   })
 }
 
@@ -101,7 +107,8 @@ pub fn pages_of(svg: Str) -> List<Page> {
   expect root.contains("font-family=\"Arial,") and root.contains("text-anchor=\"middle\"")
 
   parts = svg.split_text("<g transform=\"translate(0 ").map(part => Text(part))[1..]
-  expect svg.count("transform") == parts.size and svg.count("text-anchor") == 1
+  expect svg.count("transform") == parts.size
+  expect svg.count("text-anchor") == 1 + labels(svg).count(label => not label.is_centered)
   expect paper_of(svg) == (width, height / parts.size) and height % parts.size == 0
   parts.map(content => Page {
     top: content.cut_text(")\">").0.to_int() else panic("it's a whole number"),
@@ -139,7 +146,8 @@ pub fn Label.ink(self) -> Outline {
   half_width = (@content.char_list().sum(letter => letter_width(letter)) * @font).ceil_div(2000)
   above = (73 * @font).ceil_div(100)
   below = if @is_number() { 0 } else { (22 * @font).ceil_div(100) }
-  Outline { x: @x - half_width, y: @y - above, width: 2 * half_width, height: above + below }
+  left = if @is_centered { @x - half_width } else { @x }
+  Outline { x: left, y: @y - above, width: 2 * half_width, height: above + below }
 }
 
 pub fn Outline.surrounds(self, other: Outline) -> Bool {
