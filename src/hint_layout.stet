@@ -58,17 +58,58 @@ table max_percent_of_font(letter: u8) -> Int {
   else                            => 64
 }
 
+// The line is below its page's heading, and at least half an inch from the bottom edge.
+pub spec fn is_on_page(placed: PlacedLine, page_height: Int) -> Bool {
+  placed.page >= 0
+    and placed.top >= (if placed.page == 0 { first_hints_top } else { hints_top })
+    and placed.top + line_height <= page_height - 36
+}
+
+// The line is wholly below the one before it, or else it's on a later page.
+pub spec fn comes_after(placed: PlacedLine, before: PlacedLine) -> Bool {
+  placed.page > before.page
+    or (placed.page == before.page and placed.top >= before.top + line_height)
+}
+
+pub spec fn are_readable(placed: [PlacedLine], page_height: Int) -> Bool {
+  (every one in placed { is_on_page(one, page_height) })
+    and (every at in 1..placed.size { comes_after(placed[at], placed[at - 1]) })
+}
+
+// A line at this position would be clear of the heading, and of the lines so far.
+spec fn is_clear(placed: [PlacedLine], page: Int, top: Int) -> Bool {
+  page >= 0
+    and top >= (if page == 0 { first_hints_top } else { hints_top })
+    and if placed.last() is some(last) {
+      page > last.page or (page == last.page and top >= last.top + line_height)
+    } else {
+      true
+    }
+}
+
 // A hint that doesn't fit starts a new page, unless it's too long for that as well.
 pub fn place_lines(hints: [List<Line>], page_height: Int) -> List<PlacedLine> {
+  require page_height >= first_hints_top + line_height + margin
+
+  // No line is left out, and they're in order.
+  claim result.map(one => one.line) == hints.flat_map(hint => hint)
+  claim are_readable(result, page_height)
+
   bottom = page_height - margin
   var placed = List<PlacedLine>(), page = 0, top = first_hints_top
-  for lines in hints {
+  for done, lines in hints {
+    invariant placed.map(one => one.line) == hints[..done].flat_map(hint => hint)
+    invariant are_readable(placed, page_height) and is_clear(placed, page, top)
+
     height = lines.size * line_height
     if top + height > bottom and hints_top + height <= bottom {
       (page, top) = (page + 1, hints_top)
     }
 
-    for line in lines {
+    for at, line in lines {
+      invariant placed.map(one => one.line) == hints[..done].flat_map(hint => hint) + lines[..at]
+      invariant are_readable(placed, page_height) and is_clear(placed, page, top)
+
       if top + line_height > bottom { (page, top) = (page + 1, hints_top) }
       placed.push(PlacedLine { page, top, line })
       top += line_height

@@ -1,21 +1,51 @@
 // A hint for each domino. Its reader has drawn the earlier hints' dominoes, but hasn't read those
 // hints, so each one gives all the reasoning that it needs.
-import ./grid { Grid }
+import ./grade { Grade, allows }
+import ./grid { Grid, is_answer }
 import ./puzzle { Puzzle }
 import ./reasoning {
-  DeadEnd, Forced, Need, after_forced, after_laying, are_rivals, is_dead_end, meets,
+  DeadEnd, Forced, Need, Step, after_forced, after_laying, are_rivals, is_dead_end, is_within,
+  meets,
 }
 import ./shapes { Place, places_among }
 
 // Once these places are ruled out, in this order, the domino is forced.
 pub data Hint { rule_outs: List<DeadEnd>, find: Forced }
 
+// The dominoes that the steps draw, each with its reason.
+pub spec fn finds(steps: [Step]) -> [Forced] {
+  steps.filter_map(step => if step is :lay(find) { some(find) } else { none })
+}
+
+// The hint finds a domino of the key, and rules none out.
+pub spec fn agrees_with(hint: Hint, key: [Place]) -> Bool {
+  key.has(hint.find.place) and every dead_end in hint.rule_outs { not key.has(dead_end.place) }
+}
+
+pub spec fn is_within_grade(rule_outs: [DeadEnd], grade: Grade) -> Bool {
+  every dead_end in rule_outs { allows(grade, :rule_out(dead_end)) }
+}
+
+pub spec fn are_hints_for(made: Puzzle, hints: [Hint]) -> Bool {
+  hints.map(hint => hint.find) == finds(made.steps) and every hint in hints {
+    agrees_with(hint, made.key) and is_within_grade(hint.rule_outs, made.grade)
+  }
+}
+
 pub fn hints_for(made: Puzzle) -> List<Hint> {
+  claim are_hints_for(made, result)
+
   var hints = List<Hint>(), ruled_out = List<DeadEnd>()
 
   // Only the dominoes that are drawn close places here. What was ruled out stays open.
   var open = places_among(made.grid.numbers.keys())
-  for step in made.steps {
+  for at, step in made.steps {
+    invariant is_within(made.key, open) and is_within_grade(ruled_out, made.grade)
+    invariant hints.map(hint => hint.find) == finds(made.steps[..at])
+    invariant every hint in hints {
+      agrees_with(hint, made.key) and is_within_grade(hint.rule_outs, made.grade)
+    }
+
     match step {
       :rule_out(dead_end) => ruled_out.push(dead_end)
       :lay(find) => {
@@ -36,6 +66,8 @@ pub fn hints_for(made: Puzzle) -> List<Hint> {
 // Allows for the dominoes that were drawn after the dead end was found. One that's drawn can't be
 // forced any more. If one has lost its place, the need that would have forced it has none left.
 fn reworded(grid: Grid, open: [Place], earlier: [Hint], dead_end: DeadEnd) -> DeadEnd {
+  claim result.chain.size <= dead_end.chain.size
+
   var chain = List<Forced>(), stranded = dead_end.stranded
   for forced in dead_end.chain {
     if not open.has(forced.place) {
@@ -60,6 +92,8 @@ fn reworded(grid: Grid, open: [Place], earlier: [Hint], dead_end: DeadEnd) -> De
 // Keeps just the candidates that the hint can't do without. It works backward, so one that only
 // helped a needless one goes too.
 fn shortest_hint(grid: Grid, open: [Place], candidates: [DeadEnd], find: Forced) -> Hint {
+  claim result.find == find and every dead_end in result.rule_outs { candidates.has(dead_end) }
+
   var hint = Hint { rule_outs: [], find }
   for at, candidate in reverse candidates {
     left = open.filter(place => not candidates[..at].any(earlier => earlier.place == place))
@@ -71,8 +105,19 @@ fn shortest_hint(grid: Grid, open: [Place], candidates: [DeadEnd], find: Forced)
 
 // Whether each part of the hint follows from these open places, and the parts before it.
 fn holds(grid: Grid, open: [Place], hint: Hint) -> Bool {
+  claim every answer: List<Place> {
+    if result and is_answer(grid, answer) and is_within(answer, open) { agrees_with(hint, answer) }
+  }
+
   var left = copy open
-  for dead_end in hint.rule_outs {
+  for at, dead_end in hint.rule_outs {
+    invariant every answer: List<Place> {
+      if is_answer(grid, answer) and is_within(answer, open) {
+        is_within(answer, left)
+          and every done in hint.rule_outs[..at] { not answer.has(done.place) }
+      }
+    }
+
     if not is_dead_end(grid, left, with_any_reasons(grid, left, dead_end)) { return false }
     left.retain(place => place != dead_end.place)
   }
@@ -83,6 +128,8 @@ fn holds(grid: Grid, open: [Place], hint: Hint) -> Bool {
 // "It would force the 2-3" doesn't say why, so it's true if either square or the domino itself has
 // no other place. A hint needs no rule-out that only keeps up the solver's own reason.
 fn with_any_reasons(grid: Grid, open: [Place], dead_end: DeadEnd) -> DeadEnd {
+  claim result.place == dead_end.place
+
   var left = after_laying(grid, open, dead_end.place), chain = List<Forced>()
   for Forced { need, place } in dead_end.chain {
     reason = needs_met(grid, place)

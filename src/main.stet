@@ -3,7 +3,7 @@ import io
 import system
 import ./board { Board }
 import ./grade { Grade }
-import ./hints { Hint, hints_for }
+import ./hints { Hint, are_hints_for, hints_for }
 import ./maker
 import ./page { Paper }
 import ./plain_text
@@ -87,6 +87,13 @@ fn run(options: Options) {
 
   claim before sheet.draw(made, shape, plan, _, _, _) {
     is_puzzle_asked_for(options, shape, made) and page.fits(plan, options.set, shape.outer)
+  }
+
+  // The hints are that puzzle's, and a sheet has hints and labels just if they were asked for.
+  claim before plain_text.hint_list(made, given) { are_hints_for(made, given) }
+  claim before sheet.draw(made, _, plan, _, _, given) {
+    plan.has_labels == options.hints
+      and if options.hints { are_hints_for(made, given) } else { given.is_empty() }
   }
 
   shape = choose_shape(options)

@@ -59,7 +59,7 @@ pub fn after_laying(grid: Grid, open: [Place], laid: Place) -> List<Place> {
 pub fn after_forced(grid: Grid, open: [Place], forced: Forced) -> List<Place>? {
   claim every answer: List<Place> {
     if is_answer(grid, answer) and is_within(answer, open) and result is some(left) {
-      is_within(answer, left)
+      answer.has(forced.place) and is_within(answer, left)
     }
   }
 
