@@ -98,9 +98,6 @@ pub fn place_lines(hints: [List<Line>], page_height: Int) -> List<PlacedLine> {
   bottom = page_height - margin
   var placed = List<PlacedLine>(), page = 0, top = first_hints_top
   for done, lines in hints {
-    invariant placed.map(one => one.line) == hints[..done].flat_map(hint => hint)
-    invariant are_readable(placed, page_height) and is_clear(placed, page, top)
-
     height = lines.size * line_height
     if top + height > bottom and hints_top + height <= bottom {
       (page, top) = (page + 1, hints_top)

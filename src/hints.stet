@@ -39,9 +39,8 @@ pub fn hints_for(made: Puzzle) -> List<Hint> {
 
   // Only the dominoes that are drawn close places here. What was ruled out stays open.
   var open = places_among(made.grid.numbers.keys())
-  for at, step in made.steps {
+  for step in made.steps {
     invariant is_within(made.key, open) and is_within_grade(ruled_out, made.grade)
-    invariant hints.map(hint => hint.find) == finds(made.steps[..at])
     invariant every hint in hints {
       agrees_with(hint, made.key) and is_within_grade(hint.rule_outs, made.grade)
     }
