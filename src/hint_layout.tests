@@ -1,3 +1,5 @@
+import ./svg_reader { Label }
+
 // Gives the page of each line, for hints with these numbers of lines on letter paper. Its first
 // page holds 21 lines of one hint, and any other holds 25.
 fn pages_for(sizes: [Int]) -> List<Int> {
@@ -29,4 +31,16 @@ test "a long line is wrapped between words, and its later parts are indented" {
     Line { number: none, left: 96, words: "place for the 2-3." },
   ]
   expect wrap_hint(4, ["Find the 2-3.", long], 792).size == 2
+}
+
+test "the widest names and numbers stay inside the margin, wherever the lines break" {
+  widest = "Rule out the 18-18 at MW100 and MW101. It would force the 10-18 at MM100 and MN100, "
+    + "which would force the 10-10 at QM100 and QN100, which would leave no place for the 17-18."
+  page_width = each(595..900)
+  lines = wrap_hint(190, ["Find the 18-18.", widest], page_width)
+  expect lines[1..].map(line => line.words).join(" ") == widest
+  for Line { left, words, .. } in lines {
+    ink = Label { x: left, y: 0, font: 18, is_centered: false, content: words, bold: "" }.ink()
+    expect ink.x + ink.width <= page_width - 36
+  }
 }

@@ -48,7 +48,28 @@ expect_largest_set
 expect_exit 0 "$PROGRAM" --set 18 --size 96x96 --hole 94x94 --seed 1 --out sheet.svg
 expect_largest_set
 
-# That frame is one square thick, so it's either easy or ambiguous.
+# The largest set has a hint for each of its 190 dominoes, both printed and on the sheet.
+for board in "--grade hard" "--grade hard --frame" "--grade hard --size 95x4" "--size 380x1" \
+  "--size 1x380" "--size 96x96 --hole 94x94"; do
+  expect_exit 0 "$PROGRAM" --set 18 $board --seed 1 --hints --out sheet.svg
+  for file in out sheet.svg; do
+    [ "$(grep -o 'Find the [0-9]*-[0-9]*' $file | sort -u | wc -l)" -eq 190 ]
+  done
+done
+
+# Without --hints, puzzles print and save as they did before there were hints.
+expect_checksum() {
+  expected_sum=$1
+  shift
+  expect_exit 0 "$PROGRAM" "$@" --explain -o sheet.svg
+  [ "$(cat out sheet.svg | cksum)" = "$expected_sum" ] || { echo "$*: the output changed"; exit 1; }
+}
+
+expect_checksum "2093411803 25778" --seed 1
+expect_checksum "1478078992 49948" --set 9 --frame --grade hard --seed 2 --paper a4
+expect_checksum "2036907134 25071" --size 28x2 --seed 3
+
+# The 96x96 frame is one square thick, so it's either easy or ambiguous.
 expect_exit 1 "$PROGRAM" --set 18 --size 96x96 --hole 94x94 --grade hard --seed 1
 expect_text err "found no hard puzzle"
 
