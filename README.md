@@ -2,7 +2,7 @@
 
 This command lays a full set of dominoes in a rectangle or a frame, erases the borders, and leaves
 you to find every domino again. There's only one answer, and you never have to guess. It prints the
-numbers, and can save a large-print SVG with a checklist to cross off and an answer key.
+numbers, and can save a large-print SVG with a checklist to cross off, hints and an answer key.
 
 ## Making puzzles
 
@@ -14,9 +14,10 @@ Build it with `stet build`, which writes tmp/main. Then:
     tmp/main --size 10x8 --hole 6x4                  # a board of your own, as columns by rows
     tmp/main --seed 1234 --pages puzzle -o hand.svg  # a sheet without the key
     tmp/main --seed 1234 --explain                   # its key, and each step that leads there
+    tmp/main --hints --out puzzle.svg                # with pages of hints, for someone who's stuck
 
 To print a sheet, open it in a web browser and print it at full size, on the paper that the command
-names. The key comes out on a second page. On their usual boards, sets up to double-nine fit letter
+names. The key comes out on the last page. On their usual boards, sets up to double-nine fit letter
 or A4 paper. A larger or longer board gets larger paper, never smaller print. The sheet asks the
 browser for that paper, but a printer that only has a smaller size will shrink it.
 
@@ -32,6 +33,22 @@ It exits with 2 for a wrong option or a board that the set can't tile, and with 
 be saved. It exits with 1 if it finds no puzzle of that grade, which happens with medium and hard on
 tiny or very thin boards. It then suggests a set and board that have that grade.
 
+## Hints
+
+`--hints` gives a hint for each domino. If you're stuck, read down to the first domino that you
+haven't crossed off, and follow just that hint. It has all the reasoning that you need:
+
+    1. Find the 3-3. It fits in only one place.
+    2. Find the 0-0.
+       Rule out the 0-1 at A1 and A2. It would strand B1.
+       Then A1 has one partner left.
+
+A1 is the top left square, and the letters skip I and O. On the sheet, the puzzle and the key get
+those labels, and the hints have large-print pages between the two. `--pages hints` saves just those
+pages, and `puzzle` or `key` just that one. The labels take room, so an unusual board or a set above
+double-nine may get larger paper. To add hints to a sheet that's already printed, give its number to
+`--seed`, and print the puzzle's page again too, for its labels.
+
 ## How sure it is
 
 **Checked on every run, by a check that's proved right.** The search isn't proved, but no puzzle is
@@ -41,16 +58,21 @@ printed until it has passed this check:
 - The steps leave nothing but the key. They picture no domino for easy, one at most for medium and
   three at most for hard, and the grade is the one that you asked for.
 - No easier grade's steps would solve it, in whatever order they're tried.
+- Each hint finds a domino of the key, and rules none of the key's out.
 
 **Proved:**
 - The puzzle is for the set that you asked for. It has a number on each square of the board, and
   nowhere else. With `--size` and `--hole`, that's the board that you gave.
 - A hole is centered, or else lies half a square up or to the left.
 - The page's plan gives the board and the checklist numbers of at least 18 points, and room inside
-  half-inch margins. That its page is the paper that's named is only tested.
+  half-inch margins, labels included. That its page is the paper that's named is only tested.
+- The hints follow the dominoes that the steps draw, in the same order and for the same reasons. None
+  pictures more dominoes at a time than the grade allows.
+- Once the hints are wrapped, each line gets a place on a page, in order, clear of the line before it
+  and above the bottom margin. Wrapping and drawing them are only tested.
 
 **Where the proofs stop.** They begin with the options once those have been read, and end with the
-puzzle and the plan that are handed over to be printed and drawn. They don't say that a puzzle is
+puzzle, the hints and the plan that are handed over to be printed and drawn. They don't say that a puzzle is
 ever found. They use the program's own definitions of a step, and of which squares and numbers a
 domino covers, so the tests also solve and grade puzzles with a plain model that shares no code
 with it.
@@ -58,6 +80,7 @@ with it.
 **Checked on every run, by a check that's only tested:**
 - The board has the set's area and a tiling, before any numbers are placed.
 - Each step holds for the reason that it gives.
+- Each hint's reasoning holds with just the earlier hints' dominoes drawn.
 
 **Only tested:**
 - A shape that can be tiled is accepted. Every rectangle and frame with a set's area is tried, for
@@ -67,6 +90,10 @@ with it.
 - The text and the SVG show the puzzle that was checked, and its key. Both are read back for every
   set, and sheets from double-four to double-six are solved by trying every layout.
 - Each sentence of `--explain` is true, and so are the sheet's grade and the domino in its tip.
+- There's one hint for each domino. Each of its sentences is true, and no rule-out could be left out
+  with the others still true. A rule-out differs from `--explain`'s only where that's no longer true.
+- The labels name the right rows and columns. The hint pages read as the printed hints do, and split
+  a hint only if it's longer than a page.
 - The checklist is the whole set, and the puzzle's page gives no border away: two puzzles with
   different keys get the same page, apart from their numbers and the domino in the tip.
 - All print is black, at least 18 points, inside the margins and clear of other print and of the
