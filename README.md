@@ -65,7 +65,8 @@ printed until it has passed this check:
   nowhere else. With `--size` and `--hole`, that's the board that you gave.
 - A hole is centered, or else lies half a square up or to the left.
 - The page's plan gives the board and the checklist numbers of at least 18 points, and room inside
-  half-inch margins, labels included. That its page is the paper that's named is only tested.
+  half-inch margins that allows for any labels. That its page is the paper that's named, and that the
+  labels fit their room, is only tested.
 - The hints follow the dominoes that the steps draw, in the same order and for the same reasons. None
   pictures more dominoes at a time than the grade allows.
 - Once the hints are wrapped, each line gets a place on a page, in order, clear of the line before it

@@ -175,7 +175,7 @@ test "each hint stands alone, leads to its domino and has nothing to spare" (
   expect_good_hints(set, is_frame, grade, seed)
 }
 
-// Only a hard puzzle has rule-outs that can go stale, and about one in six of these does.
+// Only a hard puzzle has rule-outs that can go stale, so this tries more of those.
 test "the hints hold in many small hard puzzles" {
   set_time_limit(120s)
   expect_good_hints(4, is_frame: false, grade: :hard, seed: each(0..60))
