@@ -1,9 +1,7 @@
 # Notes
 
 ## Open questions
-- Should hints allow for dominoes that were found out of order? A hint is worded for a board with
-  just the earlier hints' dominoes. If I've also drawn a later one, the hint still leads to its
-  domino, but one of its rule-outs may name squares that I've already covered.
+None.
 
 ## Rules that must always hold
 1. Each domino in the chosen set appears exactly once, and together they cover the board.
@@ -11,12 +9,14 @@
 3. I never have to guess: reasoning about unique pairs and stranded squares gets me to the end.
 4. The grade is honest: its kind of reasoning is enough, and no easier kind is.
 5. A board that the set can't tile is refused before any numbers are placed, and any other is accepted.
-6. The puzzle's page gives no border away, and its checklist is the whole set.
+6. The puzzle's page gives no border away, apart from the dominoes that `--start` draws in. Its
+   checklist is the whole set.
 7. I can read it: nothing is printed smaller than 18 points, off the page or over other print. That
-   goes for labels and hints too, and no hint is left out.
-8. Each hint stands alone. With just the earlier hints' dominoes drawn, every sentence in it is true,
-   and it leads to its domino in the key.
+   goes for labels, hints and crosses too, and no hint is left off the pages.
+8. Each hint stands alone. With just the drawn-in dominoes and the earlier hints' on the board, every
+   sentence in it is true, and it leads to its domino in the key.
 9. No hint takes harder reasoning than the puzzle's grade.
+10. Every domino that's drawn in is in the key, and just those are crossed off.
 
 ## Other rules
 - The sets go from double-one to double-eighteen, the largest that's sold.
@@ -25,7 +25,7 @@
 - `--frame` alone chooses the frame, whatever the grade, so double-three's is only ever easy.
   `--hole` needs `--size`, and implies `--frame`.
 - One puzzle number may have the same borders in several grades.
-- An easy sheet names a domino to start with, but not where it is. Other sheets give a general tip.
+- An easy sheet names a domino to look for, but not where it is. Other sheets give a general tip.
 - `--out` replaces a file that's already there, and the numbers are printed as well.
 - `--pages` and `--paper` only affect what `--out` saves.
 - Paper grows by doubling: letter, 11 x 17, 17 x 22 and so on, or A4, A3, A2 and so on. It's never
@@ -36,7 +36,10 @@ With `--hints`:
 - A puzzle's number makes the same puzzle as it does without.
 - A square is named by its column's letter and its row's number, from A1 at the top left. Letters
   skip I and O, and after Z come AA, AB and so on. A hole's rows and columns count.
-- There's a hint for each domino, in the order that `--explain` draws them, and for the same reason.
+- There's a hint for each domino that isn't drawn in, in the order that `--explain` draws them, and
+  for the same reason. They're numbered from 1.
+- Hints don't allow for dominoes that were found out of order. If I've drawn a later one, a hint
+  still leads to its domino, but one of its rule-outs may name squares that I've already covered.
 - A hint gives every rule-out that its sentences need, and none that they can do without. These
   come from those that `--explain` gives before that domino, in that order. If either of two would
   do, it gives the earlier.
@@ -44,7 +47,8 @@ With `--hints`:
   place. One that's drawn is left out of the sentence. At one that has lost its place the sentence
   ends, and what would have forced that domino is stranded instead. A domino that only led to either
   kind is left out too.
-- The hints are printed after the numbers, and before anything from `--explain`.
+- The hints are printed after the numbers and any drawn-in dominoes, and before anything from
+  `--explain`.
 - The puzzle and the key have letters above the board and row numbers at its left. These are in plain
   type on a gray band, where the puzzle's numbers are bold.
 - Hint pages come between the puzzle and the key. Each has a heading, the caption and its place, and
@@ -53,3 +57,16 @@ With `--hints`:
 - `--pages hints` saves just the hint pages. Without `--hints` it's a wrong option, even with no `--out`.
 - The usual boards up to double-nine still fit letter and A4, but others may get larger paper. It's
   the same paper whichever pages are saved.
+
+With `--start N`:
+- The first N dominoes that `--explain` draws are drawn in. `--start 0` is the same as leaving it out.
+- N is a whole number, and at most half of the set's dominoes, rounded down. Anything else is a wrong
+  option.
+- The puzzle, its grade, `--explain`, the key's page and the paper are the same as without. So the
+  grade is that of the bare numbers, and what's left to do may be easier.
+- The dominoes are listed after the numbers, in that order, with squares named as in the hints. The
+  sheet still has labels only with `--hints`.
+- On the puzzle's page they're outlined as in the key. There's no dot at their corners, or at the
+  middle of their long sides.
+- In the checklist, each has an X that passes between its numbers and touches neither.
+- An easy sheet's tip is "Look for the 1-3 next.", with the next domino that `--explain` draws.
