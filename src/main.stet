@@ -3,6 +3,7 @@ import io
 import system
 import ./board { Board }
 import ./grade { Grade }
+import ./head_start { first_dominoes }
 import ./hints { Hint, are_hints_for, hints_for }
 import ./maker
 import ./page { Paper }
@@ -10,7 +11,7 @@ import ./plain_text
 import ./puzzle { Puzzle }
 import ./shapes { Extent, Shape }
 import ./sheet { Pages }
-import ./tiles { DominoSet, set_name }
+import ./tiles { DominoSet, set_name, tile_count }
 
 // A random seed has at most six digits, so that it's easy to read out and to type.
 const random_seeds = 1_000_000
@@ -23,6 +24,7 @@ data Options {
   size: Extent?,           // the board's columns and rows, such as 8x7
   hole: Extent?,           // the hole's columns and rows, for a frame of that size
   seed: u32?,              // the puzzle's number, to make the same one again
+  start: Size = 0,         // how many dominoes to draw in, up to half of the set
   hints: Bool,             // give a hint for each domino, and label the sheet's squares
   explain: Bool,           // print the key too, and the steps that lead to it
   out: cli.File?,          // save the large-print sheet there, as SVG
@@ -31,7 +33,8 @@ data Options {
 }
   where hole is none or size is not none, "--hole needs --size",
     not frame or size is none or hole is not none, "--frame with --size needs --hole",
-    hints or pages != :hints, "--pages hints needs --hints"
+    hints or pages != :hints, "--pages hints needs --hints",
+    start <= tile_count(set) / 2, "--start can be at most half of the set's dominoes"
 
 Options is cli.Cli {
   set as "--set N",
@@ -39,6 +42,7 @@ Options is cli.Cli {
   size as "--size CxR",
   hole as "--hole CxR",
   seed as "--seed N",
+  start as "--start N",
   out as "-o --out FILE",
   pages as "--pages",
   paper as "--paper"
@@ -105,11 +109,13 @@ fn run(options: Options) {
   made = maker.make(empty, options.grade, seed)
     else fail Failure.gave_up("found no {options.grade} puzzle for the {shape}. {advice(options)}")
 
+  drawn_in = first_dominoes(made, options.start)
   hints: List<Hint> = if options.hints { hints_for(made) } else { [] }
   var paragraphs: List<Text> = [
     "Puzzle {seed}: {made.grade}, {set_name(options.set)} set, {shape}\n",
     plain_text.numbers(made, shape.outer),
   ]
+  if options.start > 0 { paragraphs.push(plain_text.drawn_in_list(made, drawn_in)) }
   if options.hints { paragraphs.push(plain_text.hint_list(made, hints)) }
   if options.explain {
     paragraphs += [plain_text.key(made, shape.outer), plain_text.steps(made)]

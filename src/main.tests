@@ -630,3 +630,156 @@ test "--hints changes neither the puzzle nor --explain, and without it there are
     expect saved_pages(arguments).map(part => bands(part.content).size) == [0, 0]
   })
 }
+
+test "--start lists the first dominoes after the numbers" with scenarios {
+  with_tool(() => {
+    stdout = """
+      Puzzle 1: easy, double-three set, 5x4 rectangle
+
+      1  2  0  1  1
+      3  2  0  2  0
+      3  3  0  1  3
+      3  1  2  0  2
+
+      Drawn in
+      The 1-1 at D1 and E1.
+      The 2-2 at B1 and B2.
+
+      """
+    expect run_command("--set 3 --seed 1 --start 2") == CommandResult { stdout }
+  })
+}
+
+test "half of the set can be drawn in, on the usual paper" with scenarios {
+  with_tool(() => {
+    stdout = """
+      Puzzle 7: easy, double-six set, 8x7 rectangle
+
+      0  5  3  6  5  0  2  1
+      0  6  3  1  2  5  5  5
+      3  6  2  6  3  6  4  4
+      0  4  5  6  0  5  4  1
+      0  4  6  0  0  1  2  2
+      4  4  1  2  2  3  5  3
+      1  3  1  6  4  2  1  3
+
+      Drawn in
+      The 0-1 at E5 and F5.
+      The 1-1 at C6 and C7.
+      The 3-4 at B6 and B7.
+      The 1-4 at A6 and A7.
+      The 1-2 at H4 and H5.
+      The 1-5 at H1 and H2.
+      The 4-4 at G3 and H3.
+      The 1-3 at G7 and H7.
+      The 3-5 at G6 and H6.
+      The 2-4 at G4 and G5.
+      The 4-6 at D7 and E7.
+      The 0-4 at A5 and B5.
+      The 0-3 at A3 and A4.
+      The 4-5 at B4 and C4.
+
+      Saved sheet.svg, for 8.5 x 11 inch paper.
+
+      """
+    expect run_command("--seed 7 --start 14 -o sheet.svg") == CommandResult { stdout }
+  })
+}
+
+test "a hard frame's drawn-in squares are named as in the hints" with scenarios {
+  with_tool(() => {
+    stdout = """
+      Puzzle 1: hard, double-six set, 9x9 frame (5x5 hole)
+
+      3  1  1  4  6  6  5  0  0
+      5  6  0  4  0  3  6  3  6
+      2  0                 4  6
+      2  2                 1  1
+      4  1                 5  6
+      0  2                 3  3
+      4  1                 0  5
+      4  1  5  2  0  4  5  2  4
+      5  5  3  3  1  6  2  2  3
+
+      Drawn in
+      The 0-0 at H1 and J1.
+      The 0-5 at H7 and J7.
+      The 0-3 at E2 and F2.
+
+      Saved frame.svg, for 210 x 297 mm paper.
+
+      """
+    expect run_command(
+      "--grade hard --frame --seed 1 --start 3 --paper a4 --pages puzzle -o frame.svg"
+    ) == CommandResult { stdout }
+  })
+}
+
+test "a start that's over half of the set, or isn't a whole number, is a wrong option"
+    with scenarios {
+  arguments = each(
+    "--set 4 --seed 1 --start 8",
+    "--seed 1 --start few",
+    "--start 15",
+    "--set 1 --start 2",
+    "--set 18 --start 96",
+    "--start -1",
+    "--start 1.5",
+    "--start=",
+    "--start",
+    "--start 9223372036854775807",
+    "--start 99999999999999999999",
+    "--set 2 --frame --grade medium --start 4",  // The search would give up on this one.
+  )
+  with_tool(() => {
+    result = run_command("-o a.svg {arguments}")
+    expect result.exit_code == 2 and result.stdout == "" and read_file("a.svg") is none
+    expect result.stderr.contains("--start")
+  })
+}
+
+test "--start 0 prints and saves the same as leaving it out" with scenarios {
+  arguments = "--set 4 --seed 1 --grade {each(Grade.all)} {each("", "--hints")} -o a.svg"
+  with_tool(() => {
+    without = run_command(arguments)
+    svg = read_file("a.svg") else panic("it was saved")
+    expect run_command("{arguments} --start 0") == without and read_file("a.svg") == svg
+  })
+}
+
+// Rewords a step that draws a domino, on a board of up to eight columns.
+fn as_drawn_in(step: Str) -> Text {
+  name = step.words().first_where(word => word.contains("-")) else panic("it names a domino")
+  squares = match step.trim_suffix(".").replace(",", "").words().list() {
+    [.., "row", row, "columns", one, "and", other] => [(one, row), (other, row)]
+    [.., "rows", one, "and", other, "column", column] => [(column, one), (column, other)]
+    else => panic("it ends with a place")
+  }
+
+  names = squares.map(((column, row)) => {
+    "{Char("ABCDEFGH"[(column.to_int() else panic("it's a number")) - 1])}{row}"
+  })
+
+  "The {name} at {names.join(" and ")}."
+}
+
+type StartOfFifteen = Int where 1 <= it <= 7
+
+test "--start adds the first dominoes that --explain draws, and changes nothing else in print" (
+  grade: Grade,
+  seed: u32,
+  start: StartOfFifteen,
+) with scenarios {
+  set_time_limit(120s)
+  with_tool(() => {
+    arguments = "--set 4 --grade {grade} --seed {seed} --explain"
+    [heading, numbers, key, steps] = run_command(arguments).stdout
+        .split_text("\n\n")
+        .map(part => Text(part))
+      else panic("it prints four paragraphs")
+    drawing = steps.lines().filter(step => not step.contains("Rule out"))
+    listed = drawing[..start].map(step => as_drawn_in(step)).join("\n")
+    expect run_command("{arguments} --start {start}").stdout
+      == [heading, numbers, "Drawn in\n{listed}", key, steps].join("\n\n")
+  })
+}

@@ -2,7 +2,7 @@
 import ./hints { Hint }
 import ./puzzle { Puzzle }
 import ./shapes { Coordinate, Extent, Place, Square }
-import ./wording { describe_hint, describe_step }
+import ./wording { describe_drawn_in, describe_hint, describe_step }
 
 // The numbers alone, in rows and columns.
 pub fn numbers(puzzle: Puzzle, outer: Extent) -> Text {
@@ -49,6 +49,13 @@ pub fn key(puzzle: Puzzle, outer: Extent) -> Text {
 pub fn steps(puzzle: Puzzle) -> Text {
   var text = ""
   for at, step in puzzle.steps { text.add("{at + 1}. {describe_step(puzzle.grid, step)}\n") }
+  text
+}
+
+// The dominoes that are drawn in, under a heading.
+pub fn drawn_in_list(puzzle: Puzzle, drawn_in: [Place]) -> Text {
+  var text = "Drawn in\n"
+  for place in drawn_in { text.add("{describe_drawn_in(puzzle.grid, place)}\n") }
   text
 }
 

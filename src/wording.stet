@@ -31,6 +31,10 @@ pub fn describe_hint(grid: Grid, hint: Hint) -> List<Text> {
   [lead] + rule_outs + ["Then {reason}"]
 }
 
+pub fn describe_drawn_in(grid: Grid, place: Place) -> Text {
+  "The {name_domino(grid, place, :lettered).trim_prefix("the ")}."
+}
+
 fn describe_forced(grid: Grid, forced: Forced) -> Text {
   match forced.need {
     :tile(tile) => "The {tile} fits in only one place: {count_place(forced.place)}."
