@@ -26,14 +26,15 @@ pub spec fn is_within_grade(rule_outs: [DeadEnd], grade: Grade) -> Bool {
   every dead_end in rule_outs { allows(grade, :rule_out(dead_end)) }
 }
 
-pub spec fn are_hints_for(made: Puzzle, hints: [Hint]) -> Bool {
-  hints.map(hint => hint.find) == finds(made.steps) and every hint in hints {
+pub spec fn are_hints_for(made: Puzzle, start: Size, hints: [Hint]) -> Bool {
+  hints.map(hint => hint.find) == finds(made.steps)[start..] and every hint in hints {
     agrees_with(hint, made.key) and is_within_grade(hint.rule_outs, made.grade)
   }
 }
 
-pub fn hints_for(made: Puzzle) -> List<Hint> {
-  claim are_hints_for(made, result)
+// The first `start` dominoes are drawn in, so they get no hints.
+pub fn hints_for(made: Puzzle, start: Size = 0) -> List<Hint> {
+  claim are_hints_for(made, start, result)
 
   var hints = List<Hint>(), ruled_out = List<DeadEnd>()
 
@@ -59,7 +60,7 @@ pub fn hints_for(made: Puzzle) -> List<Hint> {
     }
   }
 
-  hints
+  hints[start..]
 }
 
 // Allows for the dominoes that were drawn after the dead end was found. One that's drawn can't be

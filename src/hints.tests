@@ -1,6 +1,7 @@
 // These tests follow the printed hints with the plain model, as someone would who has drawn the
 // earlier hints' dominoes and read nothing else.
 import ./grade { Grade }
+import ./head_start { first_dominoes }
 import ./model { Numbers, Spot }
 import ./plain_text
 import ./reasoning { Step }
@@ -21,8 +22,8 @@ fn read_hints(printed: Str) -> List<List<Text>> {
   found
 }
 
-fn printed_hints(made: Puzzle) -> List<List<Text>> {
-  read_hints(plain_text.hint_list(made, hints_for(made)))
+fn printed_hints(made: Puzzle, start: Size = 0) -> List<List<Text>> {
+  read_hints(plain_text.hint_list(made, hints_for(made, start)))
 }
 
 fn read_square(name: Str) -> (Int, Int) {
@@ -124,15 +125,24 @@ fn expect_rule_outs_from(steps: [Step], grid: Grid, desk: Desk, sentences: [Text
   expect used == sentences.size
 }
 
-fn expect_good_hints(set: Int, is_frame: Bool, grade: Grade, seed: Int) {
+fn expect_good_hints(set: Int, is_frame: Bool, grade: Grade, seed: Int, start: Size = 0) {
   shape = usual_shape(set, is_frame)
   made = puzzle_for(set, shape, grade, seed)
   numbers = numbers_of(made, shape)
-  hints = printed_hints(made)
+  hints = printed_hints(made, start)
+  drawn_in =
+    plain_text.drawn_in_list(made, first_dominoes(made, start)).lines()[1..].map(line => Text(line))
   var desk = Desk { numbers, highest: set, open: model.all_spots(numbers) }, drawn = List<Spot>()
   for at, step in made.steps {
     :lay(forced) = step else continue
-    lines = hints[drawn.size]
+    if drawn_in.get(drawn.size) is some(line) {
+      given = desk.read_domino(line.replace("The ", "the ").trim_suffix("."))
+      desk = desk.after(given)
+      drawn.push(given)
+      continue
+    }
+
+    lines = hints[drawn.size - start]
     spot = desk.follow(lines) else panic("every sentence is true")
 
     // It's the domino that --explain draws next, for the same reason.
@@ -160,7 +170,7 @@ fn expect_good_hints(set: Int, is_frame: Bool, grade: Grade, seed: Int) {
     drawn.push(spot)
   }
 
-  expect drawn.size == hints.size and drawn.sorted() == key_of(made)
+  expect drawn.size == start + hints.size and drawn.sorted() == key_of(made)
 }
 
 type SmallSet = Int where 4 <= it <= 6
@@ -179,6 +189,11 @@ test "each hint stands alone, leads to its domino and has nothing to spare" (
 test "the hints hold in many small hard puzzles" {
   set_time_limit(120s)
   expect_good_hints(4, is_frame: false, grade: :hard, seed: each(0..60))
+}
+
+test "after any start, each hint stands alone with the drawn-in dominoes on the board" {
+  set_time_limit(120s)
+  expect_good_hints(4, is_frame: false, each(Grade.all), seed: each(1, 441), start: each(1..=7))
 }
 
 test "the hints hold with two-digit numbers and rows" {

@@ -94,10 +94,10 @@ fn run(options: Options) {
   }
 
   // The hints are that puzzle's, and a sheet has hints and labels just if they were asked for.
-  claim before plain_text.hint_list(made, given) { are_hints_for(made, given) }
+  claim before plain_text.hint_list(made, given) { are_hints_for(made, options.start, given) }
   claim before sheet.draw(made, _, plan, _, _, given) {
     plan.has_labels == options.hints
-      and if options.hints { are_hints_for(made, given) } else { given.is_empty() }
+      and if options.hints { are_hints_for(made, options.start, given) } else { given.is_empty() }
   }
 
   shape = choose_shape(options)
@@ -110,7 +110,7 @@ fn run(options: Options) {
     else fail Failure.gave_up("found no {options.grade} puzzle for the {shape}. {advice(options)}")
 
   drawn_in = first_dominoes(made, options.start)
-  hints: List<Hint> = if options.hints { hints_for(made) } else { [] }
+  hints: List<Hint> = if options.hints { hints_for(made, options.start) } else { [] }
   var paragraphs: List<Text> = [
     "Puzzle {seed}: {made.grade}, {set_name(options.set)} set, {shape}\n",
     plain_text.numbers(made, shape.outer),

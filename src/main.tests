@@ -783,3 +783,117 @@ test "--start adds the first dominoes that --explain draws, and changes nothing 
       == [heading, numbers, "Drawn in\n{listed}", key, steps].join("\n\n")
   })
 }
+
+test "hints begin after the start, and --explain still begins from the bare numbers"
+    with scenarios {
+  with_tool(() => {
+    stdout = """
+      Puzzle 2: medium, double-three set, 5x4 rectangle
+
+      0  2  0  3  1
+      0  2  1  1  2
+      3  3  3  0  1
+      0  1  2  2  3
+
+      Drawn in
+      The 0-0 at A1 and A2.
+      The 1-1 at C2 and D2.
+
+      Hints
+      1. Find the 2-2.
+         Rule out the 2-3 at B2 and B3. It would leave no place for the 3-3.
+         Then B2 has one partner left.
+      2. Find the 0-3. C1 has one partner left.
+      3. Find the 1-2. E1 has one partner left.
+      4. Find the 3-3. A3 has one partner left.
+      5. Find the 2-3. C3 has one partner left.
+      6. Find the 0-1. A4 has one partner left.
+      7. Find the 0-2. D3 has one partner left.
+      8. Find the 1-3. E3 has one partner left.
+
+      +---+---+---+---+---+
+      | 0 | 2 | 0   3 | 1 |
+      +   +   +---+---+   +
+      | 0 | 2 | 1   1 | 2 |
+      +---+---+---+---+---+
+      | 3   3 | 3 | 0 | 1 |
+      +---+---+   +   +   +
+      | 0   1 | 2 | 2 | 3 |
+      +---+---+---+---+---+
+
+      1. The 0-0 fits in only one place: rows 1 and 2, column 1.
+      2. The 1-1 fits in only one place: row 2, columns 3 and 4.
+      3. Rule out the 2-3 at rows 2 and 3, column 2. It would leave no place for the 3-3.
+      4. The square at row 2, column 2 has one partner left: draw the 2-2 at rows 1 and 2, column 2.
+      5. The square at row 1, column 3 has one partner left: draw the 0-3 at row 1, columns 3 and 4.
+      6. The square at row 1, column 5 has one partner left: draw the 1-2 at rows 1 and 2, column 5.
+      7. The square at row 3, column 1 has one partner left: draw the 3-3 at row 3, columns 1 and 2.
+      8. The square at row 3, column 3 has one partner left: draw the 2-3 at rows 3 and 4, column 3.
+      9. The square at row 4, column 1 has one partner left: draw the 0-1 at row 4, columns 1 and 2.
+      10. The square at row 3, column 4 has one partner left: draw the 0-2 at rows 3 and 4, column 4.
+      11. The square at row 3, column 5 has one partner left: draw the 1-3 at rows 3 and 4, column 5.
+
+      """
+    expect run_command("--set 3 --grade medium --seed 2 --start 2 --hints --explain")
+      == CommandResult { stdout }
+  })
+}
+
+test "the smallest set can have one domino drawn in" with scenarios {
+  with_tool(() => {
+    stdout = """
+      Puzzle 2: easy, double-one set, 3x2 rectangle
+
+      1  1  0
+      0  0  1
+
+      Drawn in
+      The 0-0 at A2 and B2.
+
+      Hints
+      1. Find the 1-1. A1 has one partner left.
+      2. Find the 0-1. C1 has one partner left.
+
+      """
+    expect run_command("--set 1 --seed 2 --start 1 --hints") == CommandResult { stdout }
+  })
+}
+
+test "--start 0 leaves every hint" with scenarios {
+  with_tool(() => {
+    stdout = """
+      Puzzle 1: medium, double-three set, 5x4 rectangle
+
+      0  0  3  1  3
+      1  1  3  1  0
+      3  2  0  3  2
+      1  2  0  2  2
+
+      Hints
+      1. Find the 3-3. It fits in only one place.
+      2. Find the 0-0.
+         Rule out the 0-1 at A1 and A2. It would strand B1.
+         Then A1 has one partner left.
+      3. Find the 0-1. It fits in only one place.
+      4. Find the 1-3. D1 has one partner left.
+      5. Find the 1-1. A2 has one partner left.
+      6. Find the 2-3. A3 has one partner left.
+      7. Find the 0-3. C3 has one partner left.
+      8. Find the 2-2. E3 has one partner left.
+      9. Find the 1-2. A4 has one partner left.
+      10. Find the 0-2. C4 has one partner left.
+
+      """
+    expect run_command("--set 3 --grade medium --seed 1 --start 0 --hints")
+      == CommandResult { stdout }
+  })
+}
+
+test "the hint pages leave out the drawn-in dominoes too" with scenarios {
+  with_tool(() => {
+    [only] = saved_pages("--set 1 --seed 2 --start 1 --hints --pages hints")
+      else panic("two hints fit a page")
+    expect labels(only.content).filter(label => not label.is_centered).map(label => label.content)
+      == ["1. Find the 1-1. A1 has one partner left.", "2. Find the 0-1. C1 has one partner left."]
+  })
+}
