@@ -89,13 +89,13 @@ fn run(options: Options) {
     }
   }
 
-  claim before sheet.draw(made, shape, plan, _, _, _) {
+  claim before sheet.draw(made, shape, plan, _, _, _, _) {
     is_puzzle_asked_for(options, shape, made) and page.fits(plan, options.set, shape.outer)
   }
 
   // The hints are that puzzle's, and a sheet has hints and labels just if they were asked for.
   claim before plain_text.hint_list(made, given) { are_hints_for(made, options.start, given) }
-  claim before sheet.draw(made, _, plan, _, _, given) {
+  claim before sheet.draw(made, _, plan, _, _, given, _) {
     plan.has_labels == options.hints
       and if options.hints { are_hints_for(made, options.start, given) } else { given.is_empty() }
   }
@@ -123,7 +123,7 @@ fn run(options: Options) {
 
   if options.out is some(file) {
     plan = page.plan(options.set, shape.outer, options.paper, has_labels: options.hints)
-    svg = sheet.draw(made, shape, plan, seed, options.pages, hints)
+    svg = sheet.draw(made, shape, plan, seed, options.pages, hints, drawn_in)
     io.save(file.path(), svg) catch e { fail Failure.not_saved("{e}") }
     paragraphs.push("Saved {file.text()}, for {plan.paper_size(options.paper)} paper.")
   }

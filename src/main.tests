@@ -897,3 +897,17 @@ test "the hint pages leave out the drawn-in dominoes too" with scenarios {
       == ["1. Find the 1-1. A1 has one partner left.", "2. Find the 0-1. C1 has one partner left."]
   })
 }
+
+test "the saved sheet outlines the listed dominoes, on the same paper as without" with scenarios {
+  arguments = "--set 3 --seed 1 {each("", "--hints", "--paper a4")}"
+  with_tool(() => {
+    bare = saved_pages("{arguments} --pages puzzle")
+    started = saved_pages("{arguments} --pages puzzle --start 2")
+    expect started.map(part => (part.width, part.height)) == [(bare[0].width, bare[0].height)]
+
+    // The 1-1 is at D1 and E1, and the 2-2 at B1 and B2. The first outline is the board's edge.
+    board = group(started[0].content, "puzzle")
+    (_, some(inside)) = board.cut_text("</rect>") else panic("the board has an edge")
+    expect read_borders(inside) == [((0, 1), (1, 1)), ((0, 3), (0, 4))]
+  })
+}

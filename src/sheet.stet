@@ -28,11 +28,12 @@ pub fn draw(
   seed: Int,
   pages: Pages,
   hints: [Hint] = [],
+  drawn_in: [Place] = [],
 ) -> Text {
   caption = "{made.grade.title} · {set_name(made.grid.set)} set · puzzle {seed}"
   var drawn = List<Html>()
   if pages is :both | :puzzle {
-    drawn.push(puzzle_page(made.grid, shape, plan, caption, made.grade))
+    drawn.push(puzzle_page(made.grid, drawn_in, shape, plan, caption, made.grade))
   }
 
   if pages is :both | :hints { drawn += hint_pages(made.grid, hints, plan, caption) }
@@ -61,15 +62,24 @@ fn svg_file(plan: Plan, page_count: Int, content: Html) -> Text {
     """
 }
 
-// This is given the grid and not the puzzle, so it can't show a border.
-fn puzzle_page(grid: Grid, shape: Shape, plan: Plan, caption: Str, grade: Grade) -> Html {
+// This is given the grid and not the puzzle, so it can't show a border that isn't drawn in.
+fn puzzle_page(
+  grid: Grid,
+  drawn_in: [Place],
+  shape: Shape,
+  plan: Plan,
+  caption: Str,
+  grade: Grade,
+) -> Html {
   heading = header(plan, "Find the Hidden Dominoes", caption, [
     "Outline the numbers in pairs, across or down, so that",
     "each domino in the list below appears exactly once.",
     tip(grid, grade),
   ])
   area = board_area(plan, shape.outer)
-  board = Html.join([edges(area, shape), corner_dots(area, grid), numbers(area, grid, plan)])
+  borders = drawn_in.map(place => border(area, place))
+  dots = corner_dots(area, grid, drawn_in)
+  board = Html.join([edges(area, shape), Html.join(borders), dots, numbers(area, grid, plan)])
   list = checklist(grid.set, plan, area.y(shape.outer.rows))
   names = square_labels(plan, shape.outer)
   "{heading}{names}<g id=\"puzzle\">\n{board}</g>\n<g id=\"checklist\">\n{list}</g>\n"
@@ -217,11 +227,13 @@ fn edges(area: Area, shape: Shape) -> Html {
   Html.join([outside, area.outline(shape.hole_corner(hole), hole, "#e4e4e4")])
 }
 
-// A dot wherever four squares meet gives the pencil something to aim for.
-fn corner_dots(area: Area, grid: Grid) -> Html {
+// A dot wherever four squares meet gives the pencil something to aim for, unless an outline is
+// already there.
+fn corner_dots(area: Area, grid: Grid, drawn_in: [Place]) -> Html {
   var dots = List<Html>()
   for Square { row, column }, _ in grid.numbers {
     if row == 0 or column == 0 { continue }
+    if drawn_in.any(place => is_on_outline(place, row, column)) { continue }
     others = [(row - 1, column - 1), (row - 1, column), (row, column - 1)]
     if others.all(((r, c)) => grid.numbers.has(Square { row: r, column: c })) {
       dots.push(
@@ -231,6 +243,12 @@ fn corner_dots(area: Area, grid: Grid) -> Html {
   }
 
   Html.join(dots)
+}
+
+// Whether a square's top left corner is one of the six along a domino's outline.
+fn is_on_outline(place: Place, row: Int, column: Int) -> Bool {
+  place.first.row <= row <= place.second.row + 1
+    and place.first.column <= column <= place.second.column + 1
 }
 
 fn numbers(area: Area, grid: Grid, plan: Plan) -> Html {

@@ -1,13 +1,14 @@
 // These tests read the drawn sheet back by where things are on it, as a person would.
 import ./board { standard_rectangle }
+import ./head_start { first_dominoes }
 import ./hints { hints_for }
 import ./model
 import ./page { Paper }
 import ./plain_text
 import ./samples { frame, key_of, numbers_of, puzzle_for, rectangle, usual_shape }
 import ./svg_reader {
-  Outline, Page, attribute, bands, between, expect_readable, group, labels, outlines, pages_of,
-  read_borders, read_numbers,
+  Label, Outline, Page, attribute, bands, between, expect_readable, group, labels, outlines,
+  pages_of, read_borders, read_numbers,
 }
 
 fn sheet_for(
@@ -373,4 +374,79 @@ test "the hint pages hold the longest numbers and names, on the puzzle's paper" 
 test "a hint that's longer than a page is split, and loses nothing" {
   set_time_limit(120s)
   expect expect_hint_pages(5, rectangle(7, 6), :hard, 65, each(Paper.all))[0].size > 1
+}
+
+// Draws a sheet with a start, and returns the dominoes that the printed list names, as in "1-3".
+fn sheet_with_start(made: Puzzle, shape: Shape, plan: Plan, start: Size) -> (Text, List<Text>) {
+  drawn_in = first_dominoes(made, start)
+  listed =
+    plain_text.drawn_in_list(made, drawn_in).lines()[1..].map(line => between(line, " ", " "))
+  (draw(made, shape, plan, 1, :both, drawn_in: drawn_in), listed)
+}
+
+// The numbers inside an outline, lowest first.
+fn domino_in(outline: Outline, printed: [Label]) -> Text {
+  inside = printed.filter(label => outline.holds(label))
+  inside
+    .sorted_by(label => label.content.to_int() else panic("it's a number"))
+    .map(label => label.content)
+    .join("-")
+}
+
+// An outline runs just inside its squares, so this allows for a third of a square around it.
+fn is_dot_on(line: Str, outline: Outline, square: Int) -> Bool {
+  if not line.starts_with("<circle ") { return false }
+  near = square / 3
+  outline.overlaps(Outline {
+    x: attribute(line, "cx") - near,
+    y: attribute(line, "cy") - near,
+    width: 2 * near,
+    height: 2 * near,
+  })
+}
+
+// Compares a sheet with the one that has no start, line by line, so that nothing else can differ.
+fn expect_started_sheet(made: Puzzle, shape: Shape, plan: Plan, start: Size) {
+  (svg, listed) = sheet_with_start(made, shape, plan, start)
+  bare = draw(made, shape, plan, 1, :both)
+  expect_readable_sheet(svg)
+
+  // The board gains the key's own lines for the listed dominoes, and loses the dots on them.
+  key = group(bare, "key")
+  figures = labels(key)
+  borders =
+    key.lines().filter(line => outlines(line) is [one] and listed.has(domino_in(one, figures)))
+  expect borders.size == start and borders.all(line => group(svg, "puzzle").contains(line))
+  drawn_in = outlines(borders.join("\n"))
+
+  [front, back] = pages_of(svg) else panic("it has two pages")
+  [bare_front, bare_back] = pages_of(bare) else panic("it has two pages")
+  expect front.content.lines().filter(line => not borders.has(line))
+    == bare_front.content.lines()
+      .filter(line => not drawn_in.any(one => is_dot_on(line, one, plan.square)))
+  expect back == bare_back
+}
+
+test "a start draws its dominoes as the key does, and gives no other border away" (
+  set: SmallSet,
+  is_frame: Bool,
+  grade: Grade,
+  seed: u32,
+  paper: Paper,
+  has_labels: Bool,
+  pick: u8,
+) {
+  set_time_limit(120s)
+  shape = usual_shape(set, is_frame)
+  plan = page.plan(set, shape.outer, paper, has_labels)
+  start = 1 + Int(pick) % (model.whole_set(set).size / 2)
+  expect_started_sheet(puzzle_for(set, shape, grade, seed), shape, plan, start)
+}
+
+test "half of every set can be drawn in, and the sheet stays readable" {
+  set_time_limit(120s)
+  set = each(1..=18)
+  shape = usual_shape(set, is_frame: each(false, true))
+  plan = page.plan(set, shape.outer, each(Paper.all))
+  expect_started_sheet(puzzle_for(set, shape, :easy, 1), shape, plan, model.whole_set(set).size / 2)
 }
