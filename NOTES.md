@@ -68,5 +68,5 @@ With `--start N`:
   sheet still has labels only with `--hints`.
 - On the puzzle's page they're outlined as in the key. There's no dot at their corners, or at the
   middle of their long sides.
-- In the checklist, each has an X that passes between its numbers and touches neither.
+- In the checklist, each has an X, which bends to pass between its numbers and touches neither.
 - An easy sheet's tip is "Look for the 1-3 next.", with the next domino that `--explain` draws.

@@ -80,7 +80,8 @@ fn puzzle_page(
   borders = drawn_in.map(place => border(area, place))
   dots = corner_dots(area, grid, drawn_in)
   board = Html.join([edges(area, shape), Html.join(borders), dots, numbers(area, grid, plan)])
-  list = checklist(grid.set, plan, area.y(shape.outer.rows))
+  found = drawn_in.map(place => grid.tile_at(place) else panic("a step's places are on the board"))
+  list = checklist(grid.set, found, plan, area.y(shape.outer.rows))
   names = square_labels(plan, shape.outer)
   "{heading}{names}<g id=\"puzzle\">\n{board}</g>\n<g id=\"checklist\">\n{list}</g>\n"
 }
@@ -269,7 +270,7 @@ fn border(area: Area, place: Place) -> Html {
     """
 }
 
-fn checklist(set: DominoSet, plan: Plan, top: Int) -> Html {
+fn checklist(set: DominoSet, found: [Tile], plan: Plan, top: Int) -> Html {
   var parts: List<Html> = [
     bold_text(
       plan.width / 2,
@@ -285,6 +286,7 @@ fn checklist(set: DominoSet, plan: Plan, top: Int) -> Html {
     x = left + at % plan.tiles_per_row * pitch
     y = top + checklist_heading + at / plan.tiles_per_row * (plan.half + tile_gap)
     parts.push(listed_tile(x, y, plan, tile))
+    if found.has(tile) { parts.push(cross(x, y, plan, tile)) }
   }
 
   Html.join(parts)
@@ -301,6 +303,28 @@ fn listed_tile(x: Int, y: Int, plan: Plan, tile: Tile) -> Html {
     <line x1="{x + half}" y1="{y + 4}" x2="{x + half}" y2="{y + half - 4}" stroke="black"></line>
     {low}{high}
     """
+}
+
+// An X over a listed domino. Its strokes bend to pass between the numbers, since a straight X that
+// missed two-digit numbers would be no more than a bar.
+fn cross(x: Int, y: Int, plan: Plan, tile: Tile) -> Html {
+  font = plan.checklist_font
+  number_width = ("{tile.high}".size * digit_width * font).ceil_div(min_font)
+  (center, middle) = (x + plan.half, y + plan.half / 2)
+
+  // From the X's center, a bend is this far down and across, just clear of a number's corner.
+  down = 2 * font / 5 + 3
+  across = min((plan.half - number_width) / 2 - 2, down)
+  tip = plan.half / 2 + 1
+
+  Html.join([1, -1].map(side => {
+    bends = [(-tip, -tip), (-across, -down), (across, down), (tip, tip)]
+    points = bends.map(((right, below)) => "{center + side * right},{middle + below}").join(" ")
+    """
+      <polyline points="{points}" fill="none" stroke="black" stroke-width="2.5" stroke-linejoin="round"></polyline>
+
+      """
+  }))
 }
 
 // Centers a number in a square.

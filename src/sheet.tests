@@ -8,7 +8,7 @@ import ./plain_text
 import ./samples { frame, key_of, numbers_of, puzzle_for, rectangle, usual_shape }
 import ./svg_reader {
   Label, Outline, Page, attribute, bands, between, expect_readable, group, labels, outlines,
-  pages_of, read_borders, read_numbers,
+  pages_of, read_borders, read_numbers, strokes,
 }
 
 fn sheet_for(
@@ -405,11 +405,34 @@ fn is_dot_on(line: Str, outline: Outline, square: Int) -> Bool {
   })
 }
 
+// Returns the checklist's dominoes that have an X on them. It has to be as tall as the domino and
+// at least as wide as half of it, and no stroke may be anywhere else.
+fn crossed_off(svg: Str) -> List<Text> {
+  list = group(svg, "checklist")
+  (drawn, figures) = (strokes(list), labels(list))
+  var crossed = List<Text>()
+  for tile in outlines(list) {
+    over = drawn.filter(stroke => stroke.extent().overlaps(tile))
+    if over.is_empty() { continue }
+
+    [one, other] = over else panic("an X has two strokes")
+    expect other.points == one.points.map(((x, y)) => (2 * tile.x + tile.width - x, y))
+    [(left, top), .., (right, bottom)] = one.points else panic("a stroke has two ends")
+    expect top <= tile.y and bottom >= tile.y + tile.height and 2 * (right - left) >= tile.width
+    crossed.push(domino_in(tile, figures))
+  }
+
+  expect strokes(svg).size == 2 * crossed.size
+  crossed
+}
+
 // Compares a sheet with the one that has no start, line by line, so that nothing else can differ.
 fn expect_started_sheet(made: Puzzle, shape: Shape, plan: Plan, start: Size) {
   (svg, listed) = sheet_with_start(made, shape, plan, start)
   bare = draw(made, shape, plan, 1, :both)
   expect_readable_sheet(svg)
+
+  expect crossed_off(svg).sorted() == listed.sorted()
 
   // The board gains the key's own lines for the listed dominoes, and loses the dots on them.
   key = group(bare, "key")
@@ -421,13 +444,13 @@ fn expect_started_sheet(made: Puzzle, shape: Shape, plan: Plan, start: Size) {
 
   [front, back] = pages_of(svg) else panic("it has two pages")
   [bare_front, bare_back] = pages_of(bare) else panic("it has two pages")
-  expect front.content.lines().filter(line => not borders.has(line))
+  expect front.content.lines().filter(line => not borders.has(line) and strokes(line).is_empty())
     == bare_front.content.lines()
       .filter(line => not drawn_in.any(one => is_dot_on(line, one, plan.square)))
   expect back == bare_back
 }
 
-test "a start draws its dominoes as the key does, and gives no other border away" (
+test "a start draws its dominoes as the key does, crosses just those off, and shows no more" (
   set: SmallSet,
   is_frame: Bool,
   grade: Grade,
@@ -449,4 +472,22 @@ test "half of every set can be drawn in, and the sheet stays readable" {
   shape = usual_shape(set, is_frame: each(false, true))
   plan = page.plan(set, shape.outer, each(Paper.all))
   expect_started_sheet(puzzle_for(set, shape, :easy, 1), shape, plan, model.whole_set(set).size / 2)
+}
+
+// A cross's shape depends on the checklist's size, which the board's shape sets.
+test "a cross misses its numbers at every size of checklist" {
+  set = each(9, 10)
+  half = each((if set == 9 { 24 } else { 28 })..=40)
+  plan = Plan {
+    ..page.plan(set, standard_rectangle(set).outer, :letter),
+    width: 1224,
+    height: 1584,
+    half,
+    checklist_font: max(half * 2 / 3, 18),
+    tiles_per_row: 10,
+  }
+
+  list = checklist(set, full_set(set), plan, 100).xml()
+  expect_readable(Page { top: 0, width: plan.width, height: plan.height, content: list })
+  expect crossed_off("<g id=\"checklist\">\n{list}</g>").size == model.whole_set(set).size
 }

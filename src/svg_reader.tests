@@ -51,6 +51,46 @@ fn rectangles(svg: Str, has_stroke: Bool) -> List<Outline> {
   })
 }
 
+// The points of a line that may bend, such as one stroke of a cross.
+pub data Stroke { points: List<(Int, Int)> }
+
+pub fn strokes(svg: Str) -> List<Stroke> {
+  svg.lines().filter(line => line.starts_with("<polyline ")).map(line => {
+    expect line.contains(" fill=\"none\" stroke=\"black\" stroke-width=\"2.5\"")
+    Stroke { points: between(line, " points=\"", "\"").words().map(point => read_point(point)) }
+  })
+}
+
+fn read_point(text: Str) -> (Int, Int) {
+  [x, y] = text.split(',').filter_map(part => part.to_int()) else panic("it's two whole numbers")
+  (x, y)
+}
+
+// The room that the ink takes, which is 2.5 points wide.
+pub fn Stroke.extent(self) -> Outline {
+  xs = @points.map(point => point.0).sorted()
+  ys = @points.map(point => point.1).sorted()
+  last = @points.size - 1
+  Outline { x: xs[0] - 2, y: ys[0] - 2, width: xs[last] - xs[0] + 4, height: ys[last] - ys[0] + 4 }
+}
+
+// Walks along the stroke in small steps, to see if its ink reaches the box.
+fn Stroke.touches(self, box: Outline) -> Bool {
+  if not @extent().overlaps(box) { return false }
+  for at in 1..@points.size {
+    (from, to) = (@points[at - 1], @points[at])
+    for step in 0..=100 {
+      x = F64(100 * from.0 + step * (to.0 - from.0)) / 100.0
+      y = F64(100 * from.1 + step * (to.1 - from.1)) / 100.0
+      across = x - x.clamp(F64(box.x), F64(box.x + box.width))
+      down = y - y.clamp(F64(box.y), F64(box.y + box.height))
+      if (across * across + down * down).sqrt() <= 1.25 { return true }
+    }
+  }
+
+  false
+}
+
 // A label's row and column, among those that the labels line up in.
 fn position(among: [Label], label: Label) -> (Int, Int) {
   rows_above = Set.of(among.map(other => other.y).filter(y => y < label.y))
@@ -194,7 +234,8 @@ fn is_pale(color: Str) -> Bool {
 
 // Everything is large print and half an inch from the paper's edge, and nothing is written over
 // anything else. A number lies inside an outline or outside it, and words lie outside them all.
-// A band is clear of the outlines, and any print that's on it is wholly on it.
+// A band is clear of the outlines, and any print that's on it is wholly on it. No stroke of a
+// cross touches any print.
 pub fn expect_readable(page: Page) {
   expect_visible(page)
 
@@ -202,6 +243,8 @@ pub fn expect_readable(page: Page) {
   drawn = outlines(page.content)
   shaded = bands(page.content)
   expect (drawn + shaded).all(outline => printable.surrounds(outline))
+  crossing = strokes(page.content)
+  expect crossing.all(stroke => printable.surrounds(stroke.extent()))
   expect not shaded.any(band => drawn.any(outline => outline.overlaps(band)))
 
   var inked = List<Outline>()
@@ -213,6 +256,7 @@ pub fn expect_readable(page: Page) {
       outline => not outline.overlaps(ink) or (label.is_number() and outline.surrounds(ink))
     )
     expect shaded.all(band => not band.overlaps(ink) or band.surrounds(ink))
+    expect not crossing.any(stroke => stroke.touches(ink))
     inked.push(ink)
   }
 
