@@ -911,3 +911,10 @@ test "the saved sheet outlines the listed dominoes, on the same paper as without
     expect read_borders(inside) == [((0, 1), (1, 1)), ((0, 3), (0, 4))]
   })
 }
+
+test "with a start, an easy sheet's tip names the next domino" with scenarios {
+  with_tool(() => {
+    front = saved_pages("--set 1 --seed 2 --start 1")[0].content
+    expect front.contains(">Look for the 1-1 next.<") and not front.contains("Start with")
+  })
+}

@@ -3,6 +3,7 @@
 import markup
 import ./grade { Grade }
 import ./grid { Grid }
+import ./head_start { next_domino }
 import ./hint_layout { PlacedLine, place_lines, wrap_hint }
 import ./hints { Hint }
 import ./page {
@@ -33,7 +34,7 @@ pub fn draw(
   caption = "{made.grade.title} · {set_name(made.grid.set)} set · puzzle {seed}"
   var drawn = List<Html>()
   if pages is :both | :puzzle {
-    drawn.push(puzzle_page(made.grid, drawn_in, shape, plan, caption, made.grade))
+    drawn.push(puzzle_page(made.grid, drawn_in, shape, plan, caption, tip(made, drawn_in.size)))
   }
 
   if pages is :both | :hints { drawn += hint_pages(made.grid, hints, plan, caption) }
@@ -69,12 +70,12 @@ fn puzzle_page(
   shape: Shape,
   plan: Plan,
   caption: Str,
-  grade: Grade,
+  tip_line: Str,
 ) -> Html {
   heading = header(plan, "Find the Hidden Dominoes", caption, [
     "Outline the numbers in pairs, across or down, so that",
     "each domino in the list below appears exactly once.",
-    tip(grid, grade),
+    tip_line,
   ])
   area = board_area(plan, shape.outer)
   borders = drawn_in.map(place => border(area, place))
@@ -137,9 +138,10 @@ fn key_page(made: Puzzle, outer: Extent, plan: Plan, caption: Str) -> Html {
   "{heading}{names}<g id=\"key\">\n{borders}{numbers(area, made.grid, plan)}</g>\n"
 }
 
-fn tip(grid: Grid, grade: Grade) -> Text {
-  match grade {
-    :easy => "Start with the {unique_pair(grid)}. It fits in only one place."
+fn tip(made: Puzzle, start: Size) -> Text {
+  match made.grade {
+    :easy if start > 0 => "Look for the {next_domino(made, start)} next."
+    :easy => "Start with the {unique_pair(made.grid)}. It fits in only one place."
     :medium => "Tip: rule out any pair that would strand a number."
     :hard => "Tip: picture a domino, and follow what it would force."
   }

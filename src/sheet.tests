@@ -429,8 +429,16 @@ fn crossed_off(svg: Str) -> List<Text> {
 // Compares a sheet with the one that has no start, line by line, so that nothing else can differ.
 fn expect_started_sheet(made: Puzzle, shape: Shape, plan: Plan, start: Size) {
   (svg, listed) = sheet_with_start(made, shape, plan, start)
-  bare = draw(made, shape, plan, 1, :both)
+  var bare = draw(made, shape, plan, 1, :both)
   expect_readable_sheet(svg)
+
+  // Only an easy sheet's tip changes. Each of its steps draws a domino.
+  if made.grade == :easy {
+    step = plain_text.steps(made).lines()[start]
+    next = step.words().first_where(word => word.contains("-")) else panic("it names a domino")
+    first_tip = "Start with {between(bare, ">Start with ", "<")}"
+    bare = bare.replace(first_tip, "Look for the {next} next.")
+  }
 
   expect crossed_off(svg).sorted() == listed.sorted()
 
