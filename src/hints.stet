@@ -40,7 +40,8 @@ pub fn hints_for(made: Puzzle, start: Size = 0) -> List<Hint> {
 
   // Only the dominoes that are drawn close places here. What was ruled out stays open.
   var open = places_among(made.grid.numbers.keys())
-  for step in made.steps {
+  for at, step in made.steps {
+    invariant hints.map(hint => hint.find) == finds(made.steps[..at])
     invariant is_within(made.key, open) and is_within_grade(ruled_out, made.grade)
     invariant every hint in hints {
       agrees_with(hint, made.key) and is_within_grade(hint.rule_outs, made.grade)
@@ -60,6 +61,7 @@ pub fn hints_for(made: Puzzle, start: Size = 0) -> List<Hint> {
     }
   }
 
+  prove hints.map(hint => hint.find) == finds(made.steps)
   hints[start..]
 }
 

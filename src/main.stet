@@ -3,7 +3,7 @@ import io
 import system
 import ./board { Board }
 import ./grade { Grade }
-import ./head_start { first_dominoes }
+import ./head_start { are_first_dominoes, first_dominoes }
 import ./hints { Hint, are_hints_for, hints_for }
 import ./maker
 import ./page { Paper }
@@ -98,6 +98,16 @@ fn run(options: Options) {
   claim before sheet.draw(made, _, plan, _, _, given, _) {
     plan.has_labels == options.hints
       and if options.hints { are_hints_for(made, options.start, given) } else { given.is_empty() }
+  }
+
+  // The dominoes that are listed or drawn in are that puzzle's first, and as many as were asked
+  // for.
+  claim before plain_text.drawn_in_list(made, given) {
+    are_first_dominoes(made, options.start, given)
+  }
+
+  claim before sheet.draw(made, _, _, _, _, _, given) {
+    are_first_dominoes(made, options.start, given)
   }
 
   shape = choose_shape(options)

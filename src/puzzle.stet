@@ -2,7 +2,7 @@
 import ./grade { Grade, allows, grade_of }
 import ./grid { Grid, is_answer }
 import ./impasse { is_impasse }
-import ./reasoning { Step, places_left }
+import ./reasoning { Step, draws_within, places_left }
 import ./shapes { Place }
 
 pub type Puzzle {
@@ -21,6 +21,7 @@ pub type Puzzle {
 
   // The steps hold, and leave nothing but the key.
   claim places_left(@grid, @steps) == @key
+  claim draws_within(@steps, @key)
   claim grade_of(@steps) == @grade
 
   // No step looks further ahead than the grade promises.

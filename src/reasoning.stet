@@ -122,11 +122,20 @@ pub fn is_dead_end(grid: Grid, open: [Place], dead_end: DeadEnd) -> Bool {
   is_real(grid, dead_end.stranded) and not left.any(place => meets(grid, place, dead_end.stranded))
 }
 
+// Each domino that the steps draw is in the layout.
+pub spec fn draws_within(steps: [Step], layout: [Place]) -> Bool {
+  every step in steps {
+    if step is :lay(forced) { layout.has(forced.place) }
+  }
+}
+
 // Follows the steps from a bare grid, and returns the places where a domino could still lie.
 // Returns none if a step doesn't follow from those before it.
 pub fn places_left(grid: Grid, steps: [Step]) -> List<Place>? {
   claim every answer: List<Place> {
-    if is_answer(grid, answer) and result is some(left) { is_within(answer, left) }
+    if is_answer(grid, answer) and result is some(left) {
+      is_within(answer, left) and draws_within(steps, answer)
+    }
   }
 
   claim every stuck: List<Place> {
@@ -134,13 +143,15 @@ pub fn places_left(grid: Grid, steps: [Step]) -> List<Place>? {
   }
 
   var open = places_among(grid.numbers.keys())
-  for step in steps {
+  for at, step in steps {
     invariant every stuck: List<Place> {
       if blocks(grid, stuck, steps) { is_within(stuck, open) }
     }
 
     invariant every answer: List<Place> {
-      if is_answer(grid, answer) { is_within(answer, open) }
+      if is_answer(grid, answer) {
+        is_within(answer, open) and draws_within(steps[..at], answer)
+      }
     }
 
     match step {
