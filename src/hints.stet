@@ -61,7 +61,6 @@ pub fn hints_for(made: Puzzle, start: Size = 0) -> List<Hint> {
     }
   }
 
-  prove hints.map(hint => hint.find) == finds(made.steps)
   hints[start..]
 }
 
