@@ -57,6 +57,16 @@ for board in "--grade hard" "--grade hard --frame" "--grade hard --size 95x4" "-
   done
 done
 
+# With half of the largest set drawn in, each domino is either listed or has a hint.
+for board in "--grade hard" "--grade hard --frame" "--size 380x1" "--size 1x380" \
+  "--size 96x96 --hole 94x94"; do
+  expect_exit 0 "$PROGRAM" --set 18 $board --seed 1 --start 95 --hints --out sheet.svg
+  [ "$(grep -c '^The ' out)" -eq 95 ]
+  [ "$(grep -c 'Find the [0-9]' sheet.svg)" -eq 95 ]
+  [ "$(grep -oE '(^The|Find the) [0-9]+-[0-9]+' out | sed 's/.* //' | sort -u | wc -l)" -eq 190 ]
+  [ "$(grep -c '^<polyline ' sheet.svg)" -eq 190 ]  # An X has two strokes.
+done
+
 # Without --hints, puzzles print and save as they did before there were hints.
 expect_checksum() {
   expected_sum=$1
@@ -68,6 +78,10 @@ expect_checksum() {
 expect_checksum "2093411803 25778" --seed 1
 expect_checksum "1478078992 49948" --set 9 --frame --grade hard --seed 2 --paper a4
 expect_checksum "2036907134 25071" --size 28x2 --seed 3
+
+# Without --start, those with hints print and save as they did before there was a start.
+expect_checksum "1510695595 33562" --seed 1 --hints
+expect_checksum "2157027550 104189" --set 12 --grade medium --seed 4 --hints
 
 # The 96x96 frame is one square thick, so it's either easy or ambiguous.
 expect_exit 1 "$PROGRAM" --set 18 --size 96x96 --hole 94x94 --grade hard --seed 1
