@@ -1,7 +1,11 @@
 # Notes
 
 ## Open questions
-None.
+- Should a sheet say so when its start has done the hardest part? I took the grade (rule 4) to be
+  that of the bare numbers, as `--explain` is, and a start to be help, as hints are. So the sheet
+  keeps its grade, its general tip, and the key's "you have to look one domino ahead". But of 100
+  medium and 100 hard double-six puzzles, what's left needs only easier steps in 23 with `--start 3`,
+  90 with `--start 7` and 183 with `--start 14`.
 
 ## Rules that must always hold
 1. Each domino in the chosen set appears exactly once, and together they cover the board.
@@ -62,8 +66,7 @@ With `--start N`:
 - The first N dominoes that `--explain` draws are drawn in. `--start 0` is the same as leaving it out.
 - N is a whole number, and at most half of the set's dominoes, rounded down. Anything else is a wrong
   option.
-- The puzzle, its grade, `--explain`, the key's page and the paper are the same as without. So the
-  grade is that of the bare numbers, and what's left to do may be easier.
+- The puzzle, its grade, `--explain`, the key's page and the paper are the same as without.
 - The dominoes are listed after the numbers, in that order, with squares named as in the hints. The
   sheet still has labels only with `--hints`.
 - On the puzzle's page they're outlined as in the key. There's no dot at their corners, or at the

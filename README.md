@@ -15,6 +15,7 @@ Build it with `stet build`, which writes tmp/main. Then:
     tmp/main --seed 1234 --pages puzzle -o hand.svg  # a sheet without the key
     tmp/main --seed 1234 --explain                   # its key, and each step that leads there
     tmp/main --hints --out puzzle.svg                # with pages of hints, for someone who's stuck
+    tmp/main --start 3 --out puzzle.svg              # with three dominoes already drawn in
 
 To print a sheet, open it in a web browser and print it at full size, on the paper that the command
 names. The key comes out on the last page. On their usual boards, sets up to double-nine fit letter
@@ -47,7 +48,21 @@ A1 is the top left square, and the letters skip I and O. On the sheet, the puzzl
 those labels, and the hints have large-print pages between the two. `--pages hints` saves just those
 pages, and `puzzle` or `key` just that one. The labels take room, so an unusual board or a set above
 double-nine may get larger paper. To add hints to a sheet that's already printed, give its number to
-`--seed`, and print the puzzle's page again too, for its labels.
+`--seed`, with the same `--start` if it had one, and print the puzzle's page again too, for its labels.
+
+## A start
+
+`--start N` draws in the first N dominoes that `--explain` draws, up to half of the set. They're
+listed after the numbers:
+
+    Drawn in
+    The 1-1 at D1 and E1.
+    The 2-2 at B1 and B2.
+
+On the sheet they're outlined as in the key and crossed off in the checklist, and an easy sheet's tip
+names the domino to look for next. Any hints begin with that next domino. The numbers, the key and
+the paper are the same as without a start. So is the grade, which is that of the bare numbers: a long
+start often does the hardest part of a medium or hard puzzle.
 
 ## How sure it is
 
@@ -67,21 +82,23 @@ printed until it has passed this check:
 - The page's plan gives the board and the checklist numbers of at least 18 points, and room inside
   half-inch margins that allows for any labels. That its page is the paper that's named, and that the
   labels fit their room, is only tested.
-- The hints follow the dominoes that the steps draw, in the same order and for the same reasons. None
-  pictures more dominoes at a time than the grade allows.
+- The dominoes that are chosen for a start are the first that the steps draw, as many as you asked
+  for, and each is in the key. Listing, outlining and crossing them off are only tested.
+- The hints follow the rest of the dominoes that the steps draw, in the same order and for the same
+  reasons. None pictures more dominoes at a time than the grade allows.
 - Once the hints are wrapped, each line gets a place on a page, in order, clear of the line before it
   and above the bottom margin. Wrapping and drawing them are only tested.
 
 **Where the proofs stop.** They begin with the options once those have been read, and end with the
-puzzle, the hints and the plan that are handed over to be printed and drawn. They don't say that a puzzle is
-ever found. They use the program's own definitions of a step, and of which squares and numbers a
-domino covers, so the tests also solve and grade puzzles with a plain model that shares no code
-with it.
+puzzle, the start, the hints and the plan that are handed over to be printed and drawn. They don't
+say that a puzzle is ever found. They use the program's own definitions of a step, and of which
+squares and numbers a domino covers, so the tests also solve and grade puzzles with a plain model
+that shares no code with it.
 
 **Checked on every run, by a check that's only tested:**
 - The board has the set's area and a tiling, before any numbers are placed.
 - Each step holds for the reason that it gives.
-- Each hint's reasoning holds with just the earlier hints' dominoes drawn.
+- Each hint's reasoning holds with just the start and the earlier hints' dominoes drawn.
 
 **Only tested:**
 - A shape that can be tiled is accepted. Every rectangle and frame with a set's area is tried, for
@@ -91,12 +108,16 @@ with it.
 - The text and the SVG show the puzzle that was checked, and its key. Both are read back for every
   set, and sheets from double-four to double-six are solved by trying every layout.
 - Each sentence of `--explain` is true, and so are the sheet's grade and the domino in its tip.
-- There's one hint for each domino. Each of its sentences is true, and no rule-out could be left out
-  with the others still true. A rule-out differs from `--explain`'s only where that's no longer true.
+- There's one hint for each domino that isn't drawn in. Each of its sentences is true, and no rule-out
+  could be left out with the others still true. A rule-out differs from `--explain`'s only where
+  that's no longer true.
 - The labels name the right rows and columns. The hint pages read as the printed hints do, and split
   a hint only if it's longer than a page.
-- The checklist is the whole set, and the puzzle's page gives no border away: two puzzles with
-  different keys get the same page, apart from their numbers and the domino in the tip.
+- The checklist is the whole set, and without a start the puzzle's page gives no border away: two
+  puzzles with different keys get the same page, apart from their numbers and the domino in the tip.
+- A start gives no other border away. It adds the key's outlines for the listed dominoes, removes the
+  dots on those, crosses just those off and changes an easy sheet's tip. The rest of the puzzle's
+  page, the key and the paper stay the same. No cross touches a number.
 - All print is black, at least 18 points, inside the margins and clear of other print and of the
   outlines. The key has a page of its own, and each page is the size of the paper that the sheet
   asks for. Text is measured by Arial's widths, so a much wider substitute font might not fit. No
