@@ -70,8 +70,8 @@ start often does the hardest part of a medium or hard puzzle.
 printed until it has passed this check:
 - The key covers every numbered square, and has each domino of the set exactly once.
 - There's no other way to draw the borders.
-- The steps leave nothing but the key. They picture no domino for easy, one at most for medium and
-  three at most for hard, and the grade is the one that you asked for.
+- The steps of `--explain` lead to the key, and have the grade that you asked for. Easy steps don't
+  look ahead, medium ones look at most one domino ahead, and hard ones at most three.
 - No easier grade's steps would solve it, in whatever order they're tried.
 - Each hint finds a domino of the key, and rules none of the key's out.
 
@@ -79,21 +79,23 @@ printed until it has passed this check:
 - The puzzle is for the set that you asked for. It has a number on each square of the board, and
   nowhere else. With `--size` and `--hole`, that's the board that you gave.
 - A hole is centered, or else lies half a square up or to the left.
-- The page's plan gives the board and the checklist numbers of at least 18 points, and room inside
-  half-inch margins that allows for any labels. That its page is the paper that's named, and that the
-  labels fit their room, is only tested.
-- The dominoes that are chosen for a start are the first that the steps draw, as many as you asked
-  for, and each is in the key. Listing, outlining and crossing them off are only tested.
+- The numbers on the board and in the checklist are given a size of at least 18 points.
+- The space that's set aside for the board, any labels and the checklist is inside half-inch margins.
+- With `--start N`, the dominoes to draw in are the first N that the steps draw, and each is in the key.
 - The hints follow the rest of the dominoes that the steps draw, in the same order and for the same
-  reasons. None pictures more dominoes at a time than the grade allows.
-- Once the hints are wrapped, each line gets a place on a page, in order, clear of the line before it
-  and above the bottom margin. Wrapping and drawing them are only tested.
+  reasons. None looks further ahead than the grade allows.
+- Once the hints are broken into lines, each line gets its own space on a page, in order and above
+  the bottom margin.
 
-**Where the proofs stop.** They begin with the options once those have been read, and end with the
-puzzle, the start, the hints and the plan that are handed over to be printed and drawn. They don't
-say that a puzzle is ever found. They use the program's own definitions of a step, and of which
-squares and numbers a domino covers, so the tests also solve and grade puzzles with a plain model
-that shares no code with it.
+**Where the proofs stop:**
+- They begin once the options have been read, and end before anything is worded, printed or drawn.
+- They don't say that a puzzle is ever found.
+- They don't say that print fits its space, such as a number in its square, or that a page is the
+  size of the paper that's named. Both are only tested.
+- They don't say that the steps draw every domino just once. So it's only tested that a start and its
+  hints neither repeat a domino nor miss one.
+- They use the program's own definitions of a step, and of which squares and numbers a domino covers.
+  So the tests also solve and grade puzzles with a plain model that shares no code with the program.
 
 **Checked on every run, by a check that's only tested:**
 - The board has the set's area and a tiling, before any numbers are placed.
