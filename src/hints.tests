@@ -2,7 +2,7 @@
 // earlier hints' dominoes and read nothing else.
 import ./grade { Grade }
 import ./head_start { first_dominoes }
-import ./model { Numbers, Spot }
+import ./model { Numbers, Spot, read_square }
 import ./plain_text
 import ./reasoning { Step }
 import ./samples { key_of, numbers_of, puzzle_for, usual_shape }
@@ -24,16 +24,6 @@ fn read_hints(printed: Str) -> List<List<Text>> {
 
 fn printed_hints(made: Puzzle, start: Size = 0) -> List<List<Text>> {
   read_hints(plain_text.hint_list(made, hints_for(made, start)))
-}
-
-fn read_square(name: Str) -> (Int, Int) {
-  letters = name.trim_chars(ascii_set("0123456789"))
-  var column = 0
-  for letter in letters.bytes {
-    column = 24 * column + 1 + ("ABCDEFGHJKLMNPQRSTUVWXYZ".find(letter) else panic("it's a letter"))
-  }
-
-  ((name.trim_prefix(letters).to_int() else panic("it ends with a row")) - 1, column - 1)
 }
 
 // `open` has the spots that are still possible, which leaves out those that are drawn.

@@ -1,6 +1,6 @@
 // These tests run the real main on a simulated machine.
 import server/scenarios { CommandResult, read_file, run_command, write_file }
-import ./model
+import ./model { read_square }
 import ./svg_reader {
   Label, Page, bands, between, expect_readable, group, labels, pages_of, read_borders, read_numbers,
 }
@@ -1064,5 +1064,52 @@ test "where a start lowers the grade, the sheet and the hints are the lower grad
     printed = run_command("{arguments} --hints").stdout
     expect not printed.contains("Rule out")
     expect front.content.contains(">Look for the {between(printed, "\n1. Find the ", ".")} next.<")
+  })
+}
+
+// Grades a printed rectangle with the plain model, from its numbers and any drawn-in dominoes.
+fn grade_of_printed(stdout: Str, set: Int) -> Text {
+  rows = stdout.split_text("\n\n").get(1) else panic("the numbers follow the heading")
+  numbers = rows.lines().map(row => row.words().map(word => word.to_int()))
+  listed = (stdout.cut_text("Drawn in\n").1 else "").cut_text("\n\n").0
+  drawn_in = listed.lines().map(line => {
+    (read_square(between(line, " at ", " ")), read_square(between(line, " and ", ".")))
+  })
+
+  model.grade(numbers, set, drawn_in)
+}
+
+type SmallSet = Int where 4 <= it <= 6
+
+// A long start nearly always leaves a puzzle easy, so this tries each length.
+test "with any start, all that's said of the grade is true of the sheet that's handed out" (
+  set: SmallSet,
+  asked: Grade,
+  seed: u32,
+) with scenarios {
+  set_time_limit(120s)
+  with_tool(() => {
+    for start in 0..=model.whole_set(set).size / 2 {
+      arguments = "--set {set} --grade {asked} --seed {seed} --start {start}"
+      printed = run_command("{arguments} --hints").stdout
+      grade = grade_of_printed(printed, set)
+      made_as = if grade == asked.name { "" } else { " (made as {asked})" }
+      expect printed.starts_with("Puzzle {seed}: {grade}{made_as}, ")
+
+      (title, tip, reasoning, most_pictured) = match grade {
+        "easy" if start == 0 => ("Easy", "Start with the ", "only one way to go", 0)
+        "easy" => {
+          first_hint = between(printed, "\n1. Find the ", ".")
+          ("Easy", "Look for the {first_hint} next.", "only one way to go", 0)
+        }
+        "medium" => ("Medium", "Tip: rule out", "look one domino ahead", 1)
+        else => ("Hard", "Tip: picture", "look two or three dominoes ahead", 3)
+      }
+
+      expect printed.lines().all(line => line.count("would") <= most_pictured)
+      [front, back] = saved_pages(arguments) else panic("it has two pages")
+      expect [front, back].all(part => part.content.contains(">{title} · double-"))
+      expect front.content.contains(">{tip}") and back.content.contains(reasoning)
+    }
   })
 }

@@ -6,6 +6,17 @@ pub type Numbers = List<List<Int?>>
 // A domino's two squares, each as a row and a column.
 pub type Spot = ((Int, Int), (Int, Int))
 
+// Reads a name such as B1.
+pub fn read_square(name: Str) -> (Int, Int) {
+  letters = name.trim_chars(ascii_set("0123456789"))
+  var column = 0
+  for letter in letters.bytes {
+    column = 24 * column + 1 + ("ABCDEFGHJKLMNPQRSTUVWXYZ".find(letter) else panic("it's a letter"))
+  }
+
+  ((name.trim_prefix(letters).to_int() else panic("it ends with a row")) - 1, column - 1)
+}
+
 fn number_at(numbers: Numbers, square: (Int, Int)) -> Int? {
   try (try numbers.get(square.0)).get(square.1)
 }
@@ -99,8 +110,14 @@ pub fn options(numbers: Numbers, highest: Int, open: [Spot]) -> List<List<Spot>>
 
 // Whether it's enough to lay each domino that's the only one for a square or a pair. With
 // `looks_ahead`, a spot is also ruled out if it clashes with all that a square or a pair has left.
-pub fn is_settled(numbers: Numbers, highest: Int, looks_ahead: Bool) -> Bool {
+pub fn is_settled(
+  numbers: Numbers,
+  highest: Int,
+  looks_ahead: Bool,
+  drawn_in: [Spot] = [],
+) -> Bool {
   var open = all_spots(numbers)
+  for laid in drawn_in { open = after_laying(numbers, open, laid) }
   loop {
     size_before = open.size
     for left in options(numbers, highest, open) {
@@ -111,6 +128,12 @@ pub fn is_settled(numbers: Numbers, highest: Int, looks_ahead: Bool) -> Bool {
 
     if open.size == size_before { return open.size == whole_set(highest).size }
   }
+}
+
+// The easiest grade that finishes a puzzle, given that the hardest does.
+pub fn grade(numbers: Numbers, highest: Int, drawn_in: [Spot]) -> Text {
+  if is_settled(numbers, highest, looks_ahead: false, drawn_in) { return "easy" }
+  if is_settled(numbers, highest, looks_ahead: true, drawn_in) { "medium" } else { "hard" }
 }
 
 expect all_answers([[0, 0, 1], [0, 1, 1]], 1).size == 3
