@@ -1,17 +1,14 @@
 # Notes
 
 ## Open questions
-- Should a sheet say so when its start has done the hardest part? I took the grade (rule 4) to be
-  that of the bare numbers, as `--explain` is, and a start to be help, as hints are. So the sheet
-  keeps its grade, its general tip, and the key's "you have to look one domino ahead". But of 100
-  medium and 100 hard double-six puzzles, what's left needs only easier steps in 23 with `--start 3`,
-  90 with `--start 7` and 183 with `--start 14`.
+None.
 
 ## Rules that must always hold
 1. Each domino in the chosen set appears exactly once, and together they cover the board.
 2. There is only one way to draw the borders, and the key shows it.
 3. I never have to guess: reasoning about unique pairs and stranded squares gets me to the end.
-4. The grade is honest: its kind of reasoning is enough, and no easier kind is.
+4. The grade is honest about the sheet that I'm handed, with any start drawn in: its kind of
+   reasoning is enough, and no easier kind is.
 5. A board that the set can't tile is refused before any numbers are placed, and any other is accepted.
 6. The puzzle's page gives no border away, apart from the dominoes that `--start` draws in. Its
    checklist is the whole set.
@@ -19,7 +16,7 @@
    goes for labels, hints and crosses too, and no hint is left off the pages.
 8. Each hint stands alone. With just the drawn-in dominoes and the earlier hints' on the board, every
    sentence in it is true, and it leads to its domino in the key.
-9. No hint takes harder reasoning than the puzzle's grade.
+9. No hint takes harder reasoning than that grade.
 10. Every domino that's drawn in is in the key, and just those are crossed off.
 
 ## Other rules
@@ -66,10 +63,13 @@ With `--start N`:
 - The first N dominoes that `--explain` draws are drawn in. `--start 0` is the same as leaving it out.
 - N is a whole number, and at most half of the set's dominoes, rounded down. Anything else is a wrong
   option.
-- The puzzle, its grade, `--explain`, the key's page and the paper are the same as without.
+- The numbers, `--explain`, the key's borders and the paper are the same as without.
+- If the start lowers the grade, the caption, the tip and the key's sentence are the lower grade's.
+  The hints then follow that grade's own steps from the start, wherever the rules above say
+  `--explain`'s.
 - The dominoes are listed after the numbers, in that order, with squares named as in the hints. The
   sheet still has labels only with `--hints`.
 - On the puzzle's page they're outlined as in the key. There's no dot at their corners, or at the
   middle of their long sides.
 - In the checklist, each has an X, which bends to pass between its numbers and touches neither.
-- An easy sheet's tip is "Look for the 1-3 next.", with the next domino that `--explain` draws.
+- An easy sheet's tip is "Look for the 1-3 next.", with the first hint's domino, even without `--hints`.

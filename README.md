@@ -60,9 +60,16 @@ listed after the numbers:
     The 2-2 at B1 and B2.
 
 On the sheet they're outlined as in the key and crossed off in the checklist, and an easy sheet's tip
-names the domino to look for next. Any hints begin with that next domino. The numbers, the key and
-the paper are the same as without a start. So is the grade, which is that of the bare numbers: a long
-start often does the hardest part of a medium or hard puzzle.
+names the domino to look for next. Any hints begin with that next domino. The numbers, the key, the
+paper and `--explain` are the same as without a start.
+
+The grade is the easiest that finishes the puzzle with the start drawn in. A long start often does
+the hardest part, and then the first line reads like this:
+
+    Puzzle 18: easy (made as medium), double-six set, 8x7 rectangle
+
+The sheet's words and its hints are then the lower grade's, so the hints may take another route than
+`--explain` does.
 
 ## How sure it is
 
@@ -73,6 +80,8 @@ printed until it has passed this check:
 - The steps of `--explain` lead to the key, and have the grade that you asked for. Easy steps don't
   look ahead, medium ones look at most one domino ahead, and hard ones at most three.
 - No easier grade's steps would solve it, in whatever order they're tried.
+- With a start drawn in, the same holds of the grade that's printed: its steps lead from the start
+  to the key, and no easier grade's would.
 - Each hint finds a domino of the key, and rules none of the key's out.
 
 **Proved:**
@@ -82,8 +91,8 @@ printed until it has passed this check:
 - The numbers on the board and in the checklist are given a size of at least 18 points.
 - The space that's set aside for the board, any labels and the checklist is inside half-inch margins.
 - With `--start N`, the dominoes to draw in are the first N that the steps draw, and each is in the key.
-- The hints follow the rest of the dominoes that the steps draw, in the same order and for the same
-  reasons. None looks further ahead than the grade allows.
+- The hints follow the dominoes that the steps draw from the start, in the same order and for the
+  same reasons. None looks further ahead than the printed grade allows.
 - Once the hints are broken into lines, each line gets its own space on a page, in order and above
   the bottom margin.
 
@@ -94,6 +103,8 @@ printed until it has passed this check:
   size of the paper that's named. Both are only tested.
 - They don't say that the steps draw every domino just once. So it's only tested that a start and its
   hints neither repeat a domino nor miss one.
+- They don't say that the steps from a start are the rest of `--explain`'s, where the grade stays the
+  same. That's only tested.
 - They use the program's own definitions of a step, and of which squares and numbers a domino covers.
   So the tests also solve and grade puzzles with a plain model that shares no code with the program.
 
@@ -118,8 +129,8 @@ printed until it has passed this check:
 - The checklist is the whole set, and without a start the puzzle's page gives no border away: two
   puzzles with different keys get the same page, apart from their numbers and the domino in the tip.
 - A start gives no other border away. It adds the key's outlines for the listed dominoes, removes the
-  dots on those, crosses just those off and changes an easy sheet's tip. The rest of the puzzle's
-  page, the key and the paper stay the same. No cross touches a number.
+  dots on those, crosses just those off and changes an easy sheet's tip and a lowered grade's words.
+  The rest of the puzzle's page, the key and the paper stay the same. No cross touches a number.
 - All print is black, at least 18 points, inside the margins and clear of other print and of the
   outlines. The key has a page of its own, and each page is the size of the paper that the sheet
   asks for. Text is measured by Arial's widths, so a much wider substitute font might not fit. No

@@ -1,27 +1,53 @@
 // The dominoes that are drawn in to start the solver off. They're the first that the steps draw.
+import ./board { Board }
+import ./detours { remove_detours }
+import ./grade { Grade }
 import ./hints { finds }
 import ./puzzle { Puzzle }
+import ./reasoning { places_left }
 import ./shapes { Place }
+import ./solver
 import ./tiles { Tile }
 
-// There are just `count` of them, in the steps' order, and each is in the key.
-pub spec fn are_first_dominoes(made: Puzzle, count: Size, drawn_in: [Place]) -> Bool {
-  drawn_in.size == count
-    and drawn_in == finds(made.steps).map(find => find.place).first_items(count)
-    and every place in drawn_in { made.key.has(place) }
+// It's the same puzzle, with just `count` dominoes drawn in, in the order of the bare one's steps.
+pub spec fn is_started_from(bare: Puzzle, count: Size, started: Puzzle) -> Bool {
+  identical(started.grid, bare.grid)
+    and started.made_as == bare.made_as
+    and started.drawn_in.size == count
+    and started.drawn_in == finds(bare.steps).map(find => find.place).first_items(count)
 }
 
-pub fn first_dominoes(made: Puzzle, count: Size) -> List<Place> {
-  claim are_first_dominoes(made, count, result)
+// Draws in the first dominoes, and grades what's left. If an easier grade can finish that, the
+// steps are that grade's. Otherwise they're the bare puzzle's, apart from drawing those dominoes.
+pub fn with_start(board: Board, bare: Puzzle, count: Size) -> Puzzle {
+  require bare.drawn_in.is_empty()
+  claim is_started_from(bare, count, result)
 
-  dominoes_in_order(made)[..count]
+  if count == 0 { return bare }
+
+  drawn_in = dominoes_in_order(bare)[..count]
+  numbers = board.squares.map(square => bare.grid.numbers.get(square) else panic("it's its board"))
+  var steps = bare.steps.filter(step => not (step is :lay(find) and drawn_in.has(find.place)))
+  var impasse = List<Place>()
+  for easier in Grade.all.filter(grade => grade.lookahead < bare.grade.lookahead) {
+    attempt = solver.solve(board, numbers, easier, drawn_in)
+    if attempt.unsettled.is_empty() {
+      steps = remove_detours(bare.grid, attempt.steps)
+      break
+    }
+
+    impasse = places_left(bare.grid, attempt.steps, drawn_in) else panic("the solver's steps hold")
+  }
+
+  bare.check_start(drawn_in, steps, impasse)
+    else panic("the steps lead from the start to the key, and easier ones don't")
 }
 
-// The domino that the steps draw after the first `count`. It doesn't say where that lies.
-pub fn next_domino(made: Puzzle, count: Size) -> Tile {
-  claim finds(made.steps).get(count) is some(next) and made.grid.tile_at(next.place) == result
+// The domino that the steps draw first. It doesn't say where that lies.
+pub fn next_domino(made: Puzzle) -> Tile {
+  claim finds(made.steps).first() is some(next) and made.grid.tile_at(next.place) == result
 
-  made.grid.tile_at(dominoes_in_order(made)[count]) else panic("a step's places are on the board")
+  made.grid.tile_at(dominoes_in_order(made)[0]) else panic("a step's places are on the board")
 }
 
 fn dominoes_in_order(made: Puzzle) -> List<Place> {

@@ -5,9 +5,9 @@ import ./grid { Grid, is_answer }
 import ./puzzle { Puzzle }
 import ./reasoning {
   DeadEnd, Forced, Need, Step, after_forced, after_laying, are_rivals, is_dead_end, is_within,
-  meets,
+  meets, open_places,
 }
-import ./shapes { Place, places_among }
+import ./shapes { Place }
 
 // Once these places are ruled out, in this order, the domino is forced.
 pub data Hint { rule_outs: List<DeadEnd>, find: Forced }
@@ -26,20 +26,19 @@ pub spec fn is_within_grade(rule_outs: [DeadEnd], grade: Grade) -> Bool {
   every dead_end in rule_outs { allows(grade, :rule_out(dead_end)) }
 }
 
-pub spec fn are_hints_for(made: Puzzle, start: Size, hints: [Hint]) -> Bool {
-  hints.map(hint => hint.find) == finds(made.steps)[start..] and every hint in hints {
+pub spec fn are_hints_for(made: Puzzle, hints: [Hint]) -> Bool {
+  hints.map(hint => hint.find) == finds(made.steps) and every hint in hints {
     agrees_with(hint, made.key) and is_within_grade(hint.rule_outs, made.grade)
   }
 }
 
-// The first `start` dominoes are drawn in, so they get no hints.
-pub fn hints_for(made: Puzzle, start: Size = 0) -> List<Hint> {
-  claim are_hints_for(made, start, result)
+pub fn hints_for(made: Puzzle) -> List<Hint> {
+  claim are_hints_for(made, result)
 
   var hints = List<Hint>(), ruled_out = List<DeadEnd>()
 
   // Only the dominoes that are drawn close places here. What was ruled out stays open.
-  var open = places_among(made.grid.numbers.keys())
+  var drawn = made.drawn_in, open = open_places(made.grid, made.drawn_in)
   for at, step in made.steps {
     invariant hints.map(hint => hint.find) == finds(made.steps[..at])
     invariant is_within(made.key, open) and is_within_grade(ruled_out, made.grade)
@@ -52,21 +51,22 @@ pub fn hints_for(made: Puzzle, start: Size = 0) -> List<Hint> {
       :lay(find) => {
         candidates = ruled_out
           .filter(dead_end => open.has(dead_end.place))
-          .map(dead_end => reworded(made.grid, open, hints, dead_end))
+          .map(dead_end => reworded(made.grid, open, drawn, dead_end))
         hint = shortest_hint(made.grid, open, candidates, find)
         if not holds(made.grid, open, hint) { panic("the puzzle's steps lead to each domino") }
         hints.push(hint)
+        drawn.push(find.place)
         open = after_laying(made.grid, open, find.place)
       }
     }
   }
 
-  hints[start..]
+  hints
 }
 
 // Allows for the dominoes that were drawn after the dead end was found. One that's drawn can't be
 // forced any more. If one has lost its place, the need that would have forced it has none left.
-fn reworded(grid: Grid, open: [Place], earlier: [Hint], dead_end: DeadEnd) -> DeadEnd {
+fn reworded(grid: Grid, open: [Place], drawn: [Place], dead_end: DeadEnd) -> DeadEnd {
   claim result.chain.size <= dead_end.chain.size
 
   var chain = List<Forced>(), stranded = dead_end.stranded
@@ -76,7 +76,7 @@ fn reworded(grid: Grid, open: [Place], earlier: [Hint], dead_end: DeadEnd) -> De
       break
     }
 
-    if not earlier.any(hint => hint.find.place == forced.place) { chain.push(forced) }
+    if not drawn.has(forced.place) { chain.push(forced) }
   }
 
   if chain.size == dead_end.chain.size { return dead_end }

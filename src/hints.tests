@@ -1,11 +1,10 @@
 // These tests follow the printed hints with the plain model, as someone would who has drawn the
 // earlier hints' dominoes and read nothing else.
 import ./grade { Grade }
-import ./head_start { first_dominoes }
 import ./model { Numbers, Spot, read_square }
 import ./plain_text
 import ./reasoning { Step }
-import ./samples { key_of, numbers_of, puzzle_for, usual_shape }
+import ./samples { key_of, numbers_of, puzzle_for, started, usual_shape }
 import ./wording { describe_dead_end }
 
 // A hint's lines, without its number or their indents.
@@ -22,8 +21,8 @@ fn read_hints(printed: Str) -> List<List<Text>> {
   found
 }
 
-fn printed_hints(made: Puzzle, start: Size = 0) -> List<List<Text>> {
-  read_hints(plain_text.hint_list(made, hints_for(made, start)))
+fn printed_hints(made: Puzzle) -> List<List<Text>> {
+  read_hints(plain_text.hint_list(made, hints_for(made)))
 }
 
 // `open` has the spots that are still possible, which leaves out those that are drawn.
@@ -117,25 +116,28 @@ fn expect_rule_outs_from(steps: [Step], grid: Grid, desk: Desk, sentences: [Text
 
 fn expect_good_hints(set: Int, is_frame: Bool, grade: Grade, seed: Int, start: Size = 0) {
   shape = usual_shape(set, is_frame)
-  made = puzzle_for(set, shape, grade, seed)
+  bare = puzzle_for(set, shape, grade, seed)
+  made = started(bare, shape, start)
   numbers = numbers_of(made, shape)
-  hints = printed_hints(made, start)
-  drawn_in =
-    plain_text.drawn_in_list(made, first_dominoes(made, start)).lines()[1..].map(line => Text(line))
+  hints = printed_hints(made)
   var desk = Desk { numbers, highest: set, open: model.all_spots(numbers) }, drawn = List<Spot>()
-  for at, step in made.steps {
+  for line in plain_text.drawn_in_list(made).lines()[1..] {
+    given = desk.read_domino(line.replace("The ", "the ").trim_suffix("."))
+    desk = desk.after(given)
+    drawn.push(given)
+  }
+
+  // The hints follow --explain, unless the start has lowered the grade.
+  grade_left = model.grade(numbers, set, drawn)
+  steps = if grade_left == grade.name { bare.steps } else { made.steps }
+  for at, step in steps {
     :lay(forced) = step else continue
-    if drawn_in.get(drawn.size) is some(line) {
-      given = desk.read_domino(line.replace("The ", "the ").trim_suffix("."))
-      desk = desk.after(given)
-      drawn.push(given)
-      continue
-    }
+    if made.drawn_in.has(forced.place) { continue }
 
     lines = hints[drawn.size - start]
     spot = desk.follow(lines) else panic("every sentence is true")
 
-    // It's the domino that --explain draws next, for the same reason.
+    // It's the domino that the steps draw next, for the same reason.
     Place { first, second } = forced.place
     expect spot == ((first.row, first.column), (second.row, second.column))
     words = lines[lines.size - 1].words().list()
@@ -146,13 +148,13 @@ fn expect_good_hints(set: Int, is_frame: Bool, grade: Grade, seed: Int, start: S
 
     rule_outs = lines.filter(line => line.starts_with("Rule out "))
     expect lines.size == if rule_outs.is_empty() { 1 } else { rule_outs.size + 2 }
-    expect_rule_outs_from(made.steps[..at], made.grid, desk, rule_outs)
+    expect_rule_outs_from(steps[..at], made.grid, desk, rule_outs)
     for sentence in rule_outs {
       expect desk.follow(lines.filter(line => line != sentence)) is none
-      expect sentence.count("would") <= match grade {
-        :easy => 0
-        :medium => 1
-        :hard => 3
+      expect sentence.count("would") <= match grade_left {
+        "easy" => 0
+        "medium" => 1
+        else => 3
       }
     }
 

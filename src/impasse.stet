@@ -23,9 +23,11 @@ pub spec fn strands_nothing(grid: Grid, open: [Place]) -> Bool {
   }
 }
 
-// These places are on the board, and steps of these kinds can't close any, as `places_left` claims.
-pub spec fn blocks(grid: Grid, open: [Place], steps: [Step]) -> Bool {
+// These places are on the board, and neither the drawn-in dominoes nor steps of these kinds can
+// close any, as `places_left` claims.
+pub spec fn blocks(grid: Grid, open: [Place], steps: [Step], drawn_in: [Place]) -> Bool {
   open.all(place => grid.tile_at(place) is not none)
+    and open.all(place => not drawn_in.any(laid => are_rivals(grid, laid, place)))
     and forces_nothing(grid, open)
     and (every step in steps {
       if step is :rule_out(dead_end) { dead_end.chain.is_empty() and strands_nothing(grid, open) }

@@ -3,7 +3,7 @@ import io
 import system
 import ./board { Board }
 import ./grade { Grade }
-import ./head_start { are_first_dominoes, first_dominoes }
+import ./head_start { is_started_from, with_start }
 import ./hints { Hint, are_hints_for, hints_for }
 import ./maker
 import ./page { Paper }
@@ -61,7 +61,7 @@ spec fn is_puzzle_asked_for(options: Options, shape: Shape, made: Puzzle) -> Boo
   is_shape_asked_for(options, shape)
     and made.grid.fills(shape)
     and made.grid.set == options.set
-    and made.grade == options.grade
+    and made.made_as == options.grade
 }
 
 fn choose_shape(options: Options) -> Shape {
@@ -89,25 +89,32 @@ fn run(options: Options) {
     }
   }
 
-  claim before sheet.draw(made, shape, plan, _, _, _, _) {
+  claim before sheet.draw(made, shape, plan, _, _, _) {
     is_puzzle_asked_for(options, shape, made) and page.fits(plan, options.set, shape.outer)
   }
 
   // The hints are that puzzle's, and a sheet has hints and labels just if they were asked for.
-  claim before plain_text.hint_list(made, given) { are_hints_for(made, options.start, given) }
-  claim before sheet.draw(made, _, plan, _, _, given, _) {
+  claim before plain_text.hint_list(made, given) { are_hints_for(made, given) }
+  claim before sheet.draw(made, _, plan, _, _, given) {
     plan.has_labels == options.hints
-      and if options.hints { are_hints_for(made, options.start, given) } else { given.is_empty() }
+      and if options.hints { are_hints_for(made, given) } else { given.is_empty() }
   }
 
-  // The dominoes that are listed or drawn in are that puzzle's first, and as many as were asked
-  // for.
-  claim before plain_text.drawn_in_list(made, given) {
-    are_first_dominoes(made, options.start, given)
+  // Whatever gives a grade, a start or a hint is of the puzzle with the start that was asked for.
+  claim before plain_text.heading(made, _, _) {
+    any maker.make(_, _, _) returned some(bare) { is_started_from(bare, options.start, made) }
   }
 
-  claim before sheet.draw(made, _, _, _, _, _, given) {
-    are_first_dominoes(made, options.start, given)
+  claim before plain_text.drawn_in_list(made) {
+    any maker.make(_, _, _) returned some(bare) { is_started_from(bare, options.start, made) }
+  }
+
+  claim before plain_text.hint_list(made, _) {
+    any maker.make(_, _, _) returned some(bare) { is_started_from(bare, options.start, made) }
+  }
+
+  claim before sheet.draw(made, _, _, _, _, _) {
+    any maker.make(_, _, _) returned some(bare) { is_started_from(bare, options.start, made) }
   }
 
   shape = choose_shape(options)
@@ -116,24 +123,24 @@ fn run(options: Options) {
   }
 
   seed = options.seed else u32(Random.below(random_seeds))
-  made = maker.make(empty, options.grade, seed)
+  bare = maker.make(empty, options.grade, seed)
     else fail Failure.gave_up("found no {options.grade} puzzle for the {shape}. {advice(options)}")
 
-  drawn_in = first_dominoes(made, options.start)
-  hints: List<Hint> = if options.hints { hints_for(made, options.start) } else { [] }
+  made = with_start(empty, bare, options.start)
+  hints: List<Hint> = if options.hints { hints_for(made) } else { [] }
   var paragraphs: List<Text> = [
-    "Puzzle {seed}: {made.grade}, {set_name(options.set)} set, {shape}\n",
+    plain_text.heading(made, shape, seed),
     plain_text.numbers(made, shape.outer),
   ]
-  if options.start > 0 { paragraphs.push(plain_text.drawn_in_list(made, drawn_in)) }
+  if options.start > 0 { paragraphs.push(plain_text.drawn_in_list(made)) }
   if options.hints { paragraphs.push(plain_text.hint_list(made, hints)) }
   if options.explain {
-    paragraphs += [plain_text.key(made, shape.outer), plain_text.steps(made)]
+    paragraphs += [plain_text.key(bare, shape.outer), plain_text.steps(bare)]
   }
 
   if options.out is some(file) {
     plan = page.plan(options.set, shape.outer, options.paper, has_labels: options.hints)
-    svg = sheet.draw(made, shape, plan, seed, options.pages, hints, drawn_in)
+    svg = sheet.draw(made, shape, plan, seed, options.pages, hints)
     io.save(file.path(), svg) catch e { fail Failure.not_saved("{e}") }
     paragraphs.push("Saved {file.text()}, for {plan.paper_size(options.paper)} paper.")
   }

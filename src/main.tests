@@ -765,7 +765,7 @@ fn as_drawn_in(step: Str) -> Text {
 
 type StartOfFifteen = Int where 1 <= it <= 7
 
-test "--start adds the first dominoes that --explain draws, and changes nothing else in print" (
+test "--start adds the first dominoes that --explain draws, and changes no other print but the grade" (
   grade: Grade,
   seed: u32,
   start: StartOfFifteen,
@@ -779,8 +779,11 @@ test "--start adds the first dominoes that --explain draws, and changes nothing 
       else panic("it prints four paragraphs")
     drawing = steps.lines().filter(step => not step.contains("Rule out"))
     listed = drawing[..start].map(step => as_drawn_in(step)).join("\n")
-    expect run_command("{arguments} --start {start}").stdout
-      == [heading, numbers, "Drawn in\n{listed}", key, steps].join("\n\n")
+    printed = run_command("{arguments} --start {start}").stdout
+    left = grade_of_printed(printed, 4)
+    said = if left == grade.name { left } else { "{left} (made as {grade})" }
+    expect printed
+      == [heading.replace(grade.name, said), numbers, "Drawn in\n{listed}", key, steps].join("\n\n")
   })
 }
 

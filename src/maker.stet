@@ -22,6 +22,7 @@ pub const smallest_set_for_every_grade = 4
 // Returns none if the search gives up.
 pub fn make(board: Board, grade: Grade, seed: Int) -> Puzzle? {
   claim if result is some(made) { made.grade == grade and made.grid.set == board.set }
+  claim if result is some(made) { made.made_as == grade and made.drawn_in.is_empty() }
   claim if result is some(made) { made.grid.fills(board.shape) }
 
   var rng = random.new(seed)

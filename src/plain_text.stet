@@ -1,8 +1,14 @@
 // A puzzle as text, for the terminal.
 import ./hints { Hint }
 import ./puzzle { Puzzle }
-import ./shapes { Coordinate, Extent, Place, Square }
+import ./shapes { Coordinate, Extent, Place, Shape, Square }
+import ./tiles { set_name }
 import ./wording { describe_drawn_in, describe_hint, describe_step }
+
+pub fn heading(puzzle: Puzzle, shape: Shape, seed: Int) -> Text {
+  made_as = if puzzle.made_as == puzzle.grade { "" } else { " (made as {puzzle.made_as})" }
+  "Puzzle {seed}: {puzzle.grade}{made_as}, {set_name(puzzle.grid.set)} set, {shape}\n"
+}
 
 // The numbers alone, in rows and columns.
 pub fn numbers(puzzle: Puzzle, outer: Extent) -> Text {
@@ -53,9 +59,9 @@ pub fn steps(puzzle: Puzzle) -> Text {
 }
 
 // The dominoes that are drawn in, under a heading.
-pub fn drawn_in_list(puzzle: Puzzle, drawn_in: [Place]) -> Text {
+pub fn drawn_in_list(puzzle: Puzzle) -> Text {
   var text = "Drawn in\n"
-  for place in drawn_in { text.add("{describe_drawn_in(puzzle.grid, place)}\n") }
+  for place in puzzle.drawn_in { text.add("{describe_drawn_in(puzzle.grid, place)}\n") }
   text
 }
 

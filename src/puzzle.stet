@@ -2,14 +2,17 @@
 import ./grade { Grade, allows, grade_of }
 import ./grid { Grid, is_answer }
 import ./impasse { is_impasse }
-import ./reasoning { Step, draws_within, places_left }
+import ./reasoning { Step, are_rivals, draws_within, is_within, places_left }
 import ./shapes { Place }
 
+// Its steps and its grade are those of the numbers with `drawn_in` on the board.
 pub type Puzzle {
   pub readonly grid: Grid,
   pub readonly key: List<Place>,
+  pub readonly drawn_in: List<Place>,
   pub readonly steps: List<Step>,
   pub readonly grade: Grade,
+  pub readonly made_as: Grade,  // The grade of the bare numbers.
 }
   // The key covers the board, and has each domino of the set exactly once.
   claim is_answer(@grid, @key)
@@ -19,8 +22,10 @@ pub type Puzzle {
     if is_answer(@grid, answer) { answer.has(place) == @key.has(place) }
   }
 
+  claim is_within(@drawn_in, @key)
+
   // The steps hold, and leave nothing but the key.
-  claim places_left(@grid, @steps) == @key
+  claim places_left(@grid, @steps, @drawn_in) == @key
   claim draws_within(@steps, @key)
   claim grade_of(@steps) == @grade
 
@@ -30,7 +35,9 @@ pub type Puzzle {
   // No easier reasoning would do: whichever steps it takes, a wrong place is still open.
   claim every easier: Grade, tried: List<Step> {
     if Int(easier) < Int(@grade) and tried.all(step => allows(easier, step)) {
-      if places_left(@grid, tried) is some(left) { left.any(place => not @key.has(place)) }
+      if places_left(@grid, tried, @drawn_in) is some(left) {
+        left.any(place => not @key.has(place))
+      }
     }
   }
 
@@ -38,16 +45,36 @@ pub type Puzzle {
 // them. Unless that's easy, `impasse` has to show where the grade below it gets stuck.
 pub fn Puzzle.check(take grid: Grid, take steps: List<Step>, impasse: [Place] = []) -> Puzzle? {
   claim if result is some(puzzle) {
-    identical(puzzle.grid, old grid) and puzzle.steps == old steps
+    identical(puzzle.grid, old grid)
+      and puzzle.steps == old steps
+      and puzzle.drawn_in.is_empty()
+      and puzzle.made_as == puzzle.grade
   }
 
   key = try places_left(grid, steps)
   if not grid.is_solved_by(key) { return none }
   grade = try grade_of(steps)
-  if grade != :easy {
-    if impasse.all(place => key.has(place)) { return none }
-    if not is_impasse(grid, impasse, looks_ahead: grade == :hard) { return none }
+  if not needs_grade(grid, key, grade, impasse) { return none }
+  Puzzle { grid, key, drawn_in: [], steps, grade, made_as: grade }
+}
+
+// Checks the same of steps and an impasse that begin with some of the key's dominoes drawn in.
+pub fn Puzzle.check_start(self, drawn_in: [Place], steps: [Step], impasse: [Place]) -> Puzzle? {
+  claim if result is some(started) {
+    identical(started.grid, @grid) and started.drawn_in == drawn_in and started.made_as == @made_as
   }
 
-  Puzzle { grid, key, steps, grade }
+  if not drawn_in.all(place => @key.has(place)) { return none }
+  if places_left(@grid, steps, drawn_in) != @key { return none }
+  if impasse.any(place => drawn_in.any(laid => are_rivals(@grid, laid, place))) { return none }
+  grade = try grade_of(steps)
+  if not needs_grade(@grid, @key, grade, impasse) { return none }
+  Puzzle { ..self, drawn_in, steps, grade }
+}
+
+// Whether there's no easier grade, or the one below is stuck at `impasse` with a wrong place open.
+fn needs_grade(grid: Grid, key: [Place], grade: Grade, impasse: [Place]) -> Bool {
+  if grade == :easy { return true }
+  impasse.any(place => not key.has(place))
+    and is_impasse(grid, impasse, looks_ahead: grade == :hard)
 }

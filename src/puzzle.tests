@@ -1,5 +1,5 @@
 import ./reasoning { DeadEnd, Forced, Need }
-import ./samples { across, down, grid_of }
+import ./samples { across, down, grid_of, puzzle_for, started, usual_shape }
 import ./shapes { Square, places_among }
 import ./tiles { Tile }
 
@@ -70,4 +70,20 @@ test "a needless what-if doesn't make an easy puzzle medium" {
   }
 
   expect Puzzle.check(strip, padded, offered) is none
+}
+
+test "a start has to be in the key, and its steps begin with it drawn in" {
+  bare = Puzzle.check(strip, strip_steps) else panic("the steps hold")
+  expect bare.check_start([across(0, 2)], strip_steps[1..], [])?.drawn_in == [across(0, 2)]
+  expect bare.check_start([across(0, 1)], strip_steps, []) is none
+  expect bare.check_start([], [], []) is none
+}
+
+test "the bare numbers' impasse doesn't keep up a grade that a start has lowered" {
+  shape = usual_shape(6, is_frame: false)
+  bare = puzzle_for(6, shape, :medium, 18)
+  stuck_at = bare.steps.find_where(step => step is :rule_out(_)) else panic("it's medium")
+  impasse = places_left(bare.grid, bare.steps[..stuck_at]) else panic("the steps hold")
+  expect bare.check_start([], bare.steps, impasse)?.grade == :medium
+  expect bare.check_start(started(bare, shape, 3).drawn_in, bare.steps, impasse) is none
 }

@@ -129,27 +129,56 @@ pub spec fn draws_within(steps: [Step], layout: [Place]) -> Bool {
   }
 }
 
-// Follows the steps from a bare grid, and returns the places where a domino could still lie.
-// Returns none if a step doesn't follow from those before it.
-pub fn places_left(grid: Grid, steps: [Step]) -> List<Place>? {
+// Returns the places that are open when these dominoes are drawn, and nothing is ruled out.
+pub fn open_places(grid: Grid, drawn: [Place]) -> List<Place> {
   claim every answer: List<Place> {
-    if is_answer(grid, answer) and result is some(left) {
+    if is_answer(grid, answer) and is_within(drawn, answer) { is_within(answer, result) }
+  }
+
+  claim every place: Place {
+    result.has(place)
+      == (grid.tile_at(place) is not none and not drawn.any(laid => are_rivals(grid, laid, place)))
+  }
+
+  var open = places_among(grid.numbers.keys())
+  for at, place in drawn {
+    invariant every answer: List<Place> {
+      if is_answer(grid, answer) and is_within(drawn, answer) { is_within(answer, open) }
+    }
+
+    invariant every other: Place {
+      open.has(other)
+        == (grid.tile_at(other) is not none
+          and not drawn[..at].any(laid => are_rivals(grid, laid, other)))
+    }
+
+    open = after_laying(grid, open, place)
+  }
+
+  open
+}
+
+// Follows the steps from a grid that has just these dominoes drawn in, and returns the places where
+// a domino could still lie. Returns none if a step doesn't follow from those before it.
+pub fn places_left(grid: Grid, steps: [Step], drawn_in: [Place] = []) -> List<Place>? {
+  claim every answer: List<Place> {
+    if is_answer(grid, answer) and is_within(drawn_in, answer) and result is some(left) {
       is_within(answer, left) and draws_within(steps, answer)
     }
   }
 
   claim every stuck: List<Place> {
-    if blocks(grid, stuck, steps) and result is some(left) { is_within(stuck, left) }
+    if blocks(grid, stuck, steps, drawn_in) and result is some(left) { is_within(stuck, left) }
   }
 
-  var open = places_among(grid.numbers.keys())
+  var open = open_places(grid, drawn_in)
   for at, step in steps {
     invariant every stuck: List<Place> {
-      if blocks(grid, stuck, steps) { is_within(stuck, open) }
+      if blocks(grid, stuck, steps, drawn_in) { is_within(stuck, open) }
     }
 
     invariant every answer: List<Place> {
-      if is_answer(grid, answer) {
+      if is_answer(grid, answer) and is_within(drawn_in, answer) {
         is_within(answer, open) and draws_within(steps[..at], answer)
       }
     }

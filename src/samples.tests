@@ -2,6 +2,7 @@
 import ./board { Board, standard_frame, standard_rectangle }
 import ./grade { Grade }
 import ./grid { Grid }
+import ./head_start { with_start }
 import ./maker
 import ./model { Numbers, Spot }
 import ./puzzle { Puzzle }
@@ -40,6 +41,10 @@ pub fn usual_shape(set: DominoSet, is_frame: Bool) -> Shape {
 
 pub fn puzzle_for(set: DominoSet, shape: Shape, grade: Grade, seed: Int) -> Puzzle {
   maker.make(Board(set, shape), grade, seed) else panic("no puzzle was found")
+}
+
+pub fn started(bare: Puzzle, shape: Shape, start: Size) -> Puzzle {
+  with_start(Board(bare.grid.set, shape), bare, start)
 }
 
 // A puzzle's numbers, in the model's terms.

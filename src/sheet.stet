@@ -29,12 +29,11 @@ pub fn draw(
   seed: Int,
   pages: Pages,
   hints: [Hint] = [],
-  drawn_in: [Place] = [],
 ) -> Text {
   caption = "{made.grade.title} · {set_name(made.grid.set)} set · puzzle {seed}"
   var drawn = List<Html>()
   if pages is :both | :puzzle {
-    drawn.push(puzzle_page(made.grid, drawn_in, shape, plan, caption, tip(made, drawn_in.size)))
+    drawn.push(puzzle_page(made.grid, made.drawn_in, shape, plan, caption, tip(made)))
   }
 
   if pages is :both | :hints { drawn += hint_pages(made.grid, hints, plan, caption) }
@@ -138,9 +137,9 @@ fn key_page(made: Puzzle, outer: Extent, plan: Plan, caption: Str) -> Html {
   "{heading}{names}<g id=\"key\">\n{borders}{numbers(area, made.grid, plan)}</g>\n"
 }
 
-fn tip(made: Puzzle, start: Size) -> Text {
+fn tip(made: Puzzle) -> Text {
   match made.grade {
-    :easy if start > 0 => "Look for the {next_domino(made, start)} next."
+    :easy if not made.drawn_in.is_empty() => "Look for the {next_domino(made)} next."
     :easy => "Start with the {unique_pair(made.grid)}. It fits in only one place."
     :medium => "Tip: rule out any pair that would strand a number."
     :hard => "Tip: picture a domino, and follow what it would force."

@@ -1,11 +1,10 @@
 // These tests read the drawn sheet back by where things are on it, as a person would.
 import ./board { standard_rectangle }
-import ./head_start { first_dominoes }
 import ./hints { hints_for }
 import ./model
 import ./page { Paper }
 import ./plain_text
-import ./samples { frame, key_of, numbers_of, puzzle_for, rectangle, usual_shape }
+import ./samples { frame, key_of, numbers_of, puzzle_for, rectangle, started, usual_shape }
 import ./svg_reader {
   Label, Outline, Page, attribute, bands, between, expect_readable, group, labels, outlines,
   pages_of, read_borders, read_numbers, strokes,
@@ -376,14 +375,6 @@ test "a hint that's longer than a page is split, and loses nothing" {
   expect expect_hint_pages(5, rectangle(7, 6), :hard, 65, each(Paper.all))[0].size > 1
 }
 
-// Draws a sheet with a start, and returns the dominoes that the printed list names, as in "1-3".
-fn sheet_with_start(made: Puzzle, shape: Shape, plan: Plan, start: Size) -> (Text, List<Text>) {
-  drawn_in = first_dominoes(made, start)
-  listed =
-    plain_text.drawn_in_list(made, drawn_in).lines()[1..].map(line => between(line, " ", " "))
-  (draw(made, shape, plan, 1, :both, drawn_in: drawn_in), listed)
-}
-
 // The numbers inside an outline, lowest first.
 fn domino_in(outline: Outline, printed: [Label]) -> Text {
   inside = printed.filter(label => outline.holds(label))
@@ -428,17 +419,19 @@ fn crossed_off(svg: Str) -> List<Text> {
 
 // Compares a sheet with the one that has no start, line by line, so that nothing else can differ.
 fn expect_started_sheet(made: Puzzle, shape: Shape, plan: Plan, start: Size) {
-  (svg, listed) = sheet_with_start(made, shape, plan, start)
+  given = started(made, shape, start)
+  svg = draw(given, shape, plan, 1, :both)
+  listed = plain_text.drawn_in_list(given).lines()[1..].map(line => between(line, " ", " "))
   var bare = draw(made, shape, plan, 1, :both)
   expect_readable_sheet(svg)
 
-  // Only an easy sheet's tip changes. Each of its steps draws a domino.
-  if made.grade == :easy {
-    step = plain_text.steps(made).lines()[start]
-    next = step.words().first_where(word => word.contains("-")) else panic("it names a domino")
-    first_tip = "Start with {between(bare, ">Start with ", "<")}"
-    bare = bare.replace(first_tip, "Look for the {next} next.")
-  }
+  // Of the words, only a lowered grade's and an easy sheet's tip change.
+  first_hint = between(plain_text.hint_list(given, hints_for(given)), "Find the ", ".")
+  tip_now = if given.grade == :easy { "Look for the {first_hint} next." } else { tip(given) }
+  bare = bare
+    .replace(tip(made), tip_now)
+    .replace("{made.grade.title} · ", "{given.grade.title} · ")
+    .replace(reasoning_needed(made.grade), reasoning_needed(given.grade))
 
   expect crossed_off(svg).sorted() == listed.sorted()
 

@@ -4,6 +4,7 @@
 import ./board { Board, Link }
 import ./grade { Grade }
 import ./reasoning { DeadEnd, Forced, Need, Step }
+import ./shapes { Place }
 import ./tiles { Pips, Tile }
 
 // How far reasoning got. `unsettled` lists the squares that it left without a domino.
@@ -11,8 +12,12 @@ pub data Attempt { steps: List<Step>, unsettled: List<Int> }
 
 // `numbers` has a number for each of the board's squares. It always takes the easiest step that
 // there is, so its hardest step is one that nobody could have done without.
-pub fn solve(board: Board, numbers: [Pips], limit: Grade) -> Attempt {
+pub fn solve(board: Board, numbers: [Pips], limit: Grade, drawn_in: [Place] = []) -> Attempt {
   var pad = Pad(board, numbers), steps = List<Step>()
+  for place in drawn_in {
+    pad.lay(board.links.find_where(link => link.place == place) else panic("it's on the board"))
+  }
+
   loop {
     if pad.find_forced() is some(need) {
       place = pad.open[need][0]
