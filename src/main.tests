@@ -1214,3 +1214,50 @@ test "on every page, the caption's second line has the board, the start and the 
     }
   })
 }
+
+// The options that someone would type who has just this page, and takes the default for the rest.
+fn options_on(part: Page) -> Text {
+  phrases = labels(part.content)[1..3]
+    .flat_map(label => label.content.split_text(" · ").map(phrase => Text(phrase)))
+  set_names = ["double-four", "double-five", "double-six"]
+  var grade = phrases[0].lower_ascii(), options = ""
+  for phrase in phrases[1..] {
+    match phrase.words().list() {
+      [name, "set"] => options += " --set {4 + (set_names.find(name) else panic("it's small"))}"
+      ["puzzle", number] => options += " --seed {number}"
+      [size, "rectangle"] => options += " --size {size}"
+      [size, "frame", hole, "hole)"] => options += " --size {size} --hole {hole.trim_prefix("(")}"
+      ["start", count] => options += " --start {count}"
+      ["made", "as", asked] => grade = asked
+      else => {}
+    }
+  }
+
+  "--grade {grade}{options}"
+}
+
+type SmallStart = Int where 0 <= it <= 7
+type Layout = usual | usual_frame | other_rectangle | other_frame
+
+test "any one page says enough to make the same puzzle and start again" (
+  layout: Layout,
+  grade: Grade,
+  seed: u32,
+  start: SmallStart,
+) with scenarios {
+  set_time_limit(120s)
+  board = match layout {
+    :usual => "--set 4"
+    :usual_frame => "--set 4 --frame"
+    :other_rectangle => "--set 5 --size 6x7"
+    :other_frame => "--size 10x8 --hole 6x4"
+  }
+
+  with_tool(() => {
+    first = run_command("{board} --grade {grade} --seed {seed} --start {start} --hints -o a.svg")
+    svg = read_file("a.svg") else panic("it was saved")
+    for options in Set.of(pages_of(svg).map(part => options_on(part))) {
+      expect run_command("{options} --hints -o a.svg") == first and read_file("a.svg") == svg
+    }
+  })
+}
