@@ -18,6 +18,7 @@ None.
    sentence in it is true, and it leads to its domino in the key.
 9. No hint takes harder reasoning than that grade.
 10. Every domino that's drawn in is in the key, and just those are crossed off.
+11. Any one page says enough to make the same puzzle and start again.
 
 ## Other rules
 - The sets go from double-one to double-eighteen, the largest that's sold.
@@ -27,6 +28,7 @@ None.
   `--hole` needs `--size`, and implies `--frame`.
 - One puzzle number may have the same borders in several grades.
 - An easy sheet names a domino to look for, but not where it is. Other sheets give a general tip.
+- The SVG's title, which a browser shows in its tab, is just the caption's first line.
 - `--out` replaces a file that's already there, and the numbers are printed as well.
 - `--pages` and `--paper` only affect what `--out` saves.
 - Paper grows by doubling: letter, 11 x 17, 17 x 22 and so on, or A4, A3, A2 and so on. It's never

@@ -23,6 +23,13 @@ or A4 paper. A larger or longer board gets larger paper, never smaller print. Th
 browser for that paper, but a printer that only has a smaller size will shrink it.
 
 Each puzzle has a number. Give that to `--seed`, with the same set, board and grade, to get it again.
+The caption on every page has all of those, and any start:
+
+    Easy · double-six set · puzzle 18
+    8x7 rectangle · start 3 · made as medium
+
+That one is `--set 6 --seed 18 --size 8x7 --start 3 --grade medium`. If it doesn't say "made as", the
+grade to ask for is the first word. For a "9x9 frame (5x5 hole)", give `--size 9x9 --hole 5x5`.
 
 | Grade | The hardest reasoning that it needs |
 |-|-|
@@ -47,8 +54,8 @@ haven't crossed off, and follow just that hint. It has all the reasoning that yo
 A1 is the top left square, and the letters skip I and O. On the sheet, the puzzle and the key get
 those labels, and the hints have large-print pages between the two. `--pages hints` saves just those
 pages, and `puzzle` or `key` just that one. The labels take room, so an unusual board or a set above
-double-nine may get larger paper. To add hints to a sheet that's already printed, give its number to
-`--seed`, with the same `--start` if it had one, and print the puzzle's page again too, for its labels.
+double-nine may get larger paper. To add hints to a sheet that's already printed, make it again from
+its caption, and print the puzzle's page again too, for its labels.
 
 ## A start
 
@@ -116,8 +123,8 @@ printed until it has passed this check:
 **Only tested:**
 - A shape that can be tiled is accepted. Every rectangle and frame with a set's area is tried, for
   all 18 sets.
-- The search finds a puzzle, and a puzzle's number makes it again. Where it gives up, what it
-  suggests works.
+- The search finds a puzzle, and any page's caption makes it again, with its start. Where it gives
+  up, what it suggests works.
 - The text and the SVG show the puzzle that was checked, and its key. Both are read back for every
   set, and sheets from double-four to double-six are solved by trying every layout.
 - Each sentence of `--explain` is true, and so are the sheet's grade and the domino in its tip.
@@ -129,8 +136,9 @@ printed until it has passed this check:
 - The checklist is the whole set, and without a start the puzzle's page gives no border away: two
   puzzles with different keys get the same page, apart from their numbers and the domino in the tip.
 - A start gives no other border away. It adds the key's outlines for the listed dominoes, removes the
-  dots on those, crosses just those off and changes an easy sheet's tip and a lowered grade's words.
-  The rest of the puzzle's page, the key and the paper stay the same. No cross touches a number.
+  dots on those, crosses just those off and changes the caption, an easy sheet's tip and a lowered
+  grade's words. The rest of the puzzle's page, the key and the paper stay the same. No cross touches
+  a number.
 - All print is black, at least 18 points, inside the margins and clear of other print and of the
   outlines. The key has a page of its own, and each page is the size of the paper that the sheet
   asks for. Text is measured by Arial's widths, so a much wider substitute font might not fit. No

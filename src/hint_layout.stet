@@ -2,7 +2,7 @@
 import ./page { line_height, margin, min_font }
 
 // The hints begin here, below the heading and the page's place.
-pub const hints_top = 140
+pub const hints_top = 156
 
 // The first page also says how to use them.
 pub const first_hints_top = hints_top + 4 * line_height

@@ -8,8 +8,8 @@ fn pages_for(sizes: [Int]) -> List<Int> {
 }
 
 test "a hint that fits stays on its page, and one that doesn't moves to the next whole" {
-  expect pages_for([1, 20]) == List.filled(21, 0)
-  expect pages_for([1, 21]) == [0] + List.filled(21, 1)
+  expect pages_for([1, 19]) == List.filled(20, 0)
+  expect pages_for([1, 20]) == [0] + List.filled(20, 1)
   expect pages_for([1, 25, 1]) == [0] + List.filled(25, 1) + [2]
 }
 

@@ -12,8 +12,8 @@ pub const min_font = 18
 pub const line_height = 24
 pub const margin = 36
 
-// The title and the instructions end here.
-pub const header_bottom = 180
+// The title, the caption and the instructions end here.
+pub const header_bottom = 196
 
 // The room between the board and the checklist, which holds the checklist's heading.
 pub const checklist_heading = 44

@@ -21,7 +21,16 @@ pub type Pages = both | puzzle | hints | key
 const title_font = 30
 const digit_width = 10  // A period and a space together are as wide.
 
-// `seed` is printed on every page, so that a loose one can be matched to its puzzle.
+// Every page has both lines, so that a loose one can be matched to its puzzle, or made again.
+type Caption { name: Text, details: Text }
+
+fn Caption.new(made: Puzzle, shape: Shape, seed: Int) -> Caption {
+  var details = "{shape}"
+  if not made.drawn_in.is_empty() { details.add(" · start {made.drawn_in.size}") }
+  if made.made_as != made.grade { details.add(" · made as {made.made_as}") }
+  Caption { name: "{made.grade.title} · {set_name(made.grid.set)} set · puzzle {seed}", details }
+}
+
 pub fn draw(
   made: Puzzle,
   shape: Shape,
@@ -30,7 +39,7 @@ pub fn draw(
   pages: Pages,
   hints: [Hint] = [],
 ) -> Text {
-  caption = "{made.grade.title} · {set_name(made.grid.set)} set · puzzle {seed}"
+  caption = Caption(made, shape, seed)
   var drawn = List<Html>()
   if pages is :both | :puzzle {
     drawn.push(puzzle_page(made.grid, made.drawn_in, shape, plan, caption, tip(made)))
@@ -44,7 +53,7 @@ pub fn draw(
     stacked.push("<g transform=\"translate(0 {at * plan.height})\">\n{content}</g>\n")
   }
 
-  svg_file(plan, drawn.size, "<title>{caption}</title>\n{stacked}")
+  svg_file(plan, drawn.size, "<title>{caption.name}</title>\n{stacked}")
 }
 
 // The style asks a browser for the plan's paper, with no margins. Otherwise it would shrink the
@@ -68,7 +77,7 @@ fn puzzle_page(
   drawn_in: [Place],
   shape: Shape,
   plan: Plan,
-  caption: Str,
+  caption: Caption,
   tip_line: Str,
 ) -> Html {
   heading = header(plan, "Find the Hidden Dominoes", caption, [
@@ -93,7 +102,7 @@ const how_to_use_hints: List<Text> = [
   "that you have drawn is misplaced.",
 ]
 
-fn hint_pages(grid: Grid, hints: [Hint], plan: Plan, caption: Str) -> List<Html> {
+fn hint_pages(grid: Grid, hints: [Hint], plan: Plan, caption: Caption) -> List<Html> {
   wrapped = List.filled_by(hints.size, at => {
     wrap_hint(at + 1, describe_hint(grid, hints[at]), plan.width)
   })
@@ -126,7 +135,7 @@ fn hint_line(placed: PlacedLine) -> Html {
 }
 
 // The key has the same size and position as the puzzle, to make them easy to compare.
-fn key_page(made: Puzzle, outer: Extent, plan: Plan, caption: Str) -> Html {
+fn key_page(made: Puzzle, outer: Extent, plan: Plan, caption: Caption) -> Html {
   heading = header(plan, "Answer Key", caption, [
     "This is the only way to draw the borders.",
     reasoning_needed(made.grade),
@@ -162,14 +171,15 @@ table reasoning_needed(grade: Grade) -> Str {
   :hard   => "To find it, you have to look two or three dominoes ahead."
 }
 
-fn header(plan: Plan, title: Str, caption: Str, lines: [Str]) -> Html {
+fn header(plan: Plan, title: Str, caption: Caption, lines: [Str]) -> Html {
   center = plan.width / 2
   var parts: List<Html> = [
     bold_text(center, margin + 24, title_font, title),
-    bold_text(center, margin + 52, min_font, caption),
+    bold_text(center, margin + 50, min_font, caption.name),
+    bold_text(center, margin + 72, min_font, caption.details),
   ]
   for at, line in lines {
-    parts.push(text(center, margin + 82 + at * line_height, line))
+    parts.push(text(center, margin + 98 + at * line_height, line))
   }
 
   Html.join(parts)

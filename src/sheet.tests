@@ -160,6 +160,18 @@ test "each grade's words fit the page, with the longest puzzle number" {
   expect_readable_sheet(sheet_for(7, shape, each(Grade.all), 4_294_967_295, each(Paper.all), :both))
 }
 
+// Larger boards have longer names, but they're on larger paper.
+test "the longest second line of a caption fits on every kind of page" {
+  set_time_limit(120s)
+  shape = usual_shape(9, is_frame: true)
+  made = started(puzzle_for(9, shape, :medium, 1), shape, 27)
+  plan = page.plan(9, shape.outer, each(Paper.all), has_labels: true)
+  for part in pages_of(draw(made, shape, plan, 4_294_967_295, :both, hints_for(made))) {
+    expect part.content.contains(">13x10 frame (5x4 hole) · start 27 · made as medium<")
+    expect_readable(part)
+  }
+}
+
 test "the widest, tallest and emptiest boards are readable too" {
   set_time_limit(120s)
   (set, shape) = each(
@@ -221,12 +233,13 @@ test "both pages give the puzzle's own grade, set and number, and words that sui
   [front, back] = pages_of(svg) else panic("it has two pages")
   caption = "{title} · {name} set · puzzle {seed}"
   expect between(svg, "<title>", "</title>") == caption
+  board = "{set + 2}x{set + 1} rectangle"
   expect words_on(back)
-    == ["Answer Key", caption, "This is the only way to draw the borders.", reasoning]
+    == ["Answer Key", caption, board, "This is the only way to draw the borders.", reasoning]
 
   words = words_on(front)
-  expect words.size == 6 and words[..2] == ["Find the Hidden Dominoes", caption]
-  expect words[4].starts_with(advice)
+  expect words.size == 7 and words[..3] == ["Find the Hidden Dominoes", caption, board]
+  expect words[5].starts_with(advice)
 }
 
 // Counts off the columns as the ticket does: A to Z without I or O, and then AA, AB and so on.
@@ -312,8 +325,12 @@ fn expect_hint_pages(
     expect_readable(part)
     expect (part.top, part.width, part.height) == (at * plan.height, plan.width, plan.height)
     heading = labels(part.content).filter(label => label.is_centered).map(label => label.content)
-    expect heading[..3]
-      == ["Hints", between(svg, "<title>", "</title>"), "Page {at + 1} of {printed.size}"]
+    expect heading[..4] == [
+      "Hints",
+      between(svg, "<title>", "</title>"),
+      "{shape}",
+      "Page {at + 1} of {printed.size}",
+    ]
     expect heading.join(" ").contains("is misplaced") == (at == 0)
 
     for label in labels(part.content)
@@ -341,7 +358,7 @@ fn expect_hint_pages(
 
   expect lines == plain_text.hint_list(made, given).lines()[1..].map(line => Text(line.trim()))
   for at, used in pages_used {
-    expect used.size == 1 or heights[at] > plan.height - 140 - 36
+    expect used.size == 1 or heights[at] > plan.height - 156 - 36
   }
 
   pages_used
@@ -425,12 +442,14 @@ fn expect_started_sheet(made: Puzzle, shape: Shape, plan: Plan, start: Size) {
   var bare = draw(made, shape, plan, 1, :both)
   expect_readable_sheet(svg)
 
-  // Of the words, only a lowered grade's and an easy sheet's tip change.
+  // Of the words, only the caption, a lowered grade's and an easy sheet's tip change.
+  made_as = if given.grade == made.grade { "" } else { " · made as {made.grade}" }
   first_hint = between(plain_text.hint_list(given, hints_for(given)), "Find the ", ".")
   tip_now = if given.grade == :easy { "Look for the {first_hint} next." } else { tip(given) }
   bare = bare
     .replace(tip(made), tip_now)
     .replace("{made.grade.title} · ", "{given.grade.title} · ")
+    .replace(">{shape}<", ">{shape} · start {start}{made_as}<")
     .replace(reasoning_needed(made.grade), reasoning_needed(given.grade))
 
   expect crossed_off(svg).sorted() == listed.sorted()

@@ -161,7 +161,7 @@ pub fn pages_of(svg: Str) -> List<Page> {
 // Arial's widths, in thousandths of the font's size. They're for bold, which is never narrower.
 const letter_widths: List<(Int, Text)> = [
   (278, "ijlI .,·"),
-  (333, "ft:-"),
+  (333, "ft:-()"),
   (389, "r"),
   (500, "z"),
   (556, "aceksvxyJ0123456789"),

@@ -67,21 +67,21 @@ for board in "--grade hard" "--grade hard --frame" "--size 380x1" "--size 1x380"
   [ "$(grep -c '^<polyline ' sheet.svg)" -eq 190 ]  # An X has two strokes.
 done
 
-# Without --hints, puzzles print and save as they did before there were hints.
-expect_checksum() {
-  expected_sum=$1
-  shift
+# A puzzle's number makes what it always has. The first checksum is of what's printed, and the
+# second is of the sheet.
+expect_checksums() {
+  expected_sums="$1, $2"
+  shift 2
   expect_exit 0 "$PROGRAM" "$@" --explain -o sheet.svg
-  [ "$(cat out sheet.svg | cksum)" = "$expected_sum" ] || { echo "$*: the output changed"; exit 1; }
+  sums="$(cksum < out), $(cksum < sheet.svg)"
+  [ "$sums" = "$expected_sums" ] || { echo "$*: the checksums changed to $sums"; exit 1; }
 }
 
-expect_checksum "2093411803 25778" --seed 1
-expect_checksum "1478078992 49948" --set 9 --frame --grade hard --seed 2 --paper a4
-expect_checksum "2036907134 25071" --size 28x2 --seed 3
-
-# Without --start, those with hints print and save as they did before there was a start.
-expect_checksum "1510695595 33562" --seed 1 --hints
-expect_checksum "2157027550 104189" --set 12 --grade medium --seed 4 --hints
+expect_checksums "3297118818 3190" "655405195 22721" --seed 1
+expect_checksums "3640444874 7277" "1163035417 42860" --set 9 --frame --grade hard --seed 2 --paper a4
+expect_checksums "1071515923 3299" "3414415302 21928" --size 28x2 --seed 3
+expect_checksums "244540244 4406" "1271364947 29460" --seed 1 --hints
+expect_checksums "4244142753 15042" "827558976 89646" --set 12 --grade medium --seed 4 --hints
 
 # The 96x96 frame is one square thick, so it's either easy or ambiguous.
 expect_exit 1 "$PROGRAM" --set 18 --size 96x96 --hole 94x94 --grade hard --seed 1
