@@ -224,3 +224,23 @@ test "a domino that only led to one that's been drawn isn't blamed for what's st
   // In --explain, this would force the 1-2 at A5 and B5, and then the 3-4 at A4 and B4.
   expect_in_hard_hint(4, 441, 4, "Rule out the 2-4 at F2 and F3. It would strand F4.")
 }
+
+test "a forced domino is left out if the ruled-out one takes the last place itself" {
+  // In --explain, this would force the 0-3 at F2 and F3.
+  expect_in_hard_hint(
+    6,
+    31,
+    15,
+    "Rule out the 1-3 at G3 and G4. It would leave no place for the 3-3.",
+  )
+}
+
+test "of two forced dominoes, one that plays no part is left out" {
+  // In --explain, this would go on to force the 2-4 at F4 and G4.
+  expect_in_hard_hint(
+    5,
+    904,
+    13,
+    "Rule out the 2-3 at A4 and B4. It would force the 3-4 at F5 and F6, which would leave no place for the 1-4.",
+  )
+}
