@@ -95,20 +95,40 @@ fn Desk.follow(self, lines: [Text]) -> Spot? {
   if @name(spot) == domino { spot } else { none }
 }
 
-// Each hint's rule-outs come from the steps before its domino, in their order, and one is reworded
-// only if it's no longer true.
+// Returns the sentence with as few of its forced dominoes as leave it true, and the earlier of two.
+fn Desk.plainest(self, sentence: Str) -> Text? {
+  (subject, some(rest)) = sentence.cut_text(". It would ") else panic("it says what would happen")
+  effects = rest.split_text(", which would ").map(effect => Text(effect))
+  choices: List<List<Text>> = match effects {
+    [end] => [[end]]
+    [only, end] => [[end], [only, end]]
+    [first, second, end] => [[end], [first, end], [second, end], [first, second, end]]
+    else => panic("it forces at most two dominoes")
+  }
+
+  choices
+    .map(choice => "{subject}. It would {choice.join(", which would ")}")
+    .first_where(shorter => @ruled_out_by(shorter) is not none)
+}
+
+// Each hint's rule-outs come from the steps before its domino, in their order. None names a domino
+// that it would be true without, and one is otherwise reworded only if it's no longer true.
 fn expect_rule_outs_from(steps: [Step], grid: Grid, desk: Desk, sentences: [Text]) {
-  var left = copy desk, used = 0
+  var after_steps = copy desk, after_sentences = copy desk, used = 0
   for step in steps {
     :rule_out(dead_end) = step else continue
     original = describe_dead_end(grid, dead_end, :lettered)
     subject = original.cut('.').0
+    wrong = desk.read_domino(subject)
     if sentences.get(used) is some(sentence) and sentence.starts_with("{subject}.") {
-      expect sentence == original or left.ruled_out_by(original) is none
+      expect after_sentences.plainest(sentence) == sentence
+      expect after_sentences.plainest(original) == sentence
+        or after_steps.ruled_out_by(original) is none
+      after_sentences.open.retain(spot => spot != wrong)
       used += 1
     }
 
-    left.open.retain(spot => spot != desk.read_domino(subject))
+    after_steps.open.retain(spot => spot != wrong)
   }
 
   expect used == sentences.size
@@ -180,7 +200,7 @@ test "each hint stands alone, leads to its domino and has nothing to spare" (
 // Only a hard puzzle has rule-outs that can go stale, so this tries more of those.
 test "the hints hold in many small hard puzzles" {
   set_time_limit(120s)
-  expect_good_hints(4, is_frame: false, grade: :hard, seed: each(0..60))
+  expect_good_hints(4, is_frame: false, grade: :hard, seed: each(0..400))
 }
 
 test "after any start, each hint stands alone with the drawn-in dominoes on the board" {
