@@ -19,6 +19,7 @@ None.
 9. No hint takes harder reasoning than that grade.
 10. Every domino that's drawn in is in the key, and just those are crossed off.
 11. Any one page says enough to make the same puzzle and start again.
+12. A hint never has me picture a domino that plays no part.
 
 ## Other rules
 - The sets go from double-one to double-eighteen, the largest that's sold.
@@ -46,10 +47,10 @@ With `--hints`:
 - A hint gives every rule-out that its sentences need, and none that they can do without. These
   come from those that `--explain` gives before that domino, in that order. If either of two would
   do, it gives the earlier.
-- A rule-out is reworded only if a domino that it would force has since been drawn, or has lost its
-  place. One that's drawn is left out of the sentence. At one that has lost its place the sentence
-  ends, and what would have forced that domino is stranded instead. A domino that only led to either
-  kind is left out too.
+- A rule-out keeps `--explain`'s words, apart from the dominoes that it would force. One that has since
+  been drawn is left out. At one that has lost its place the sentence ends, and what would have
+  forced that domino is stranded instead. Any that the sentence is true without is left out too, and
+  if either of two would do, the earlier stays.
 - The hints are printed after the numbers and any drawn-in dominoes, and before anything from
   `--explain`.
 - The puzzle and the key have letters above the board and row numbers at its left. These are in plain

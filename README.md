@@ -129,8 +129,8 @@ printed until it has passed this check:
   set, and sheets from double-four to double-six are solved by trying every layout.
 - Each sentence of `--explain` is true, and so are the sheet's grade and the domino in its tip.
 - There's one hint for each domino that isn't drawn in. Each of its sentences is true, and no rule-out
-  could be left out with the others still true. A rule-out differs from `--explain`'s only where
-  that's no longer true.
+  could be left out with the others still true. A rule-out names no forced domino that it would be
+  true without, and otherwise differs from `--explain`'s only where that's no longer true.
 - The labels name the right rows and columns. The hint pages read as the printed hints do, and split
   a hint only if it's longer than a page.
 - The checklist is the whole set, and without a start the puzzle's page gives no border away: two

@@ -4,8 +4,8 @@ import ./grade { Grade, allows }
 import ./grid { Grid, is_answer }
 import ./puzzle { Puzzle }
 import ./reasoning {
-  DeadEnd, Forced, Need, Step, after_forced, after_laying, are_rivals, is_dead_end, is_within,
-  meets, open_places,
+  DeadEnd, Forced, Need, Step, after_forced, after_laying, is_dead_end, is_within, meets,
+  open_places,
 }
 import ./shapes { Place }
 
@@ -51,8 +51,8 @@ pub fn hints_for(made: Puzzle) -> List<Hint> {
       :lay(find) => {
         candidates = ruled_out
           .filter(dead_end => open.has(dead_end.place))
-          .map(dead_end => reworded(made.grid, open, drawn, dead_end))
-        hint = shortest_hint(made.grid, open, candidates, find)
+          .map(dead_end => reworded(open, drawn, dead_end))
+        hint = plainest_hint(made.grid, open, candidates, find)
         if not holds(made.grid, open, hint) { panic("the puzzle's steps lead to each domino") }
         hints.push(hint)
         drawn.push(find.place)
@@ -66,7 +66,7 @@ pub fn hints_for(made: Puzzle) -> List<Hint> {
 
 // Allows for the dominoes that were drawn after the dead end was found. One that's drawn can't be
 // forced any more. If one has lost its place, the need that would have forced it has none left.
-fn reworded(grid: Grid, open: [Place], drawn: [Place], dead_end: DeadEnd) -> DeadEnd {
+fn reworded(open: [Place], drawn: [Place], dead_end: DeadEnd) -> DeadEnd {
   claim result.chain.size <= dead_end.chain.size
 
   var chain = List<Forced>(), stranded = dead_end.stranded
@@ -79,15 +79,33 @@ fn reworded(grid: Grid, open: [Place], drawn: [Place], dead_end: DeadEnd) -> Dea
     if not drawn.has(forced.place) { chain.push(forced) }
   }
 
-  if chain.size == dead_end.chain.size { return dead_end }
+  DeadEnd { ..dead_end, chain, stranded }
+}
 
-  // A domino that only led to one of those isn't what strands anything.
-  at_stake = after_laying(grid, open, dead_end.place).filter(place => meets(grid, place, stranded))
-  if chain is [only] and not at_stake.any(place => are_rivals(grid, only.place, place)) {
-    chain.clear()
+// Which dominoes a sentence can do without depends on the rule-outs before it, so those are chosen
+// first. Then some may have to go, if they only served to force a domino that's been left out.
+fn plainest_hint(grid: Grid, open: [Place], candidates: [DeadEnd], find: Forced) -> Hint {
+  var left = copy open, rule_outs = List<DeadEnd>()
+  for dead_end in shortest_hint(grid, open, candidates, find).rule_outs {
+    rule_outs.push(without_idle_dominoes(grid, left, dead_end))
+    left.retain(place => place != dead_end.place)
   }
 
-  DeadEnd { ..dead_end, chain, stranded }
+  shortest_hint(grid, open, rule_outs, find)
+}
+
+// Leaves out each forced domino that the sentence is true without. It works backward, so if either
+// of two would do, the earlier stays.
+fn without_idle_dominoes(grid: Grid, open: [Place], dead_end: DeadEnd) -> DeadEnd {
+  claim result.chain.size <= dead_end.chain.size
+
+  var kept = copy dead_end
+  for at in reverse 0..dead_end.chain.size {
+    shorter = DeadEnd { ..kept, chain: kept.chain[..at] + kept.chain[at + 1..] }
+    if is_dead_end(grid, open, with_any_reasons(grid, open, shorter)) { kept = shorter }
+  }
+
+  kept
 }
 
 // Keeps just the candidates that the hint can't do without. It works backward, so one that only

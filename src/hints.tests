@@ -4,7 +4,7 @@ import ./grade { Grade }
 import ./model { Numbers, Spot, read_square }
 import ./plain_text
 import ./reasoning { Step }
-import ./samples { key_of, numbers_of, puzzle_for, started, usual_shape }
+import ./samples { across, grid_of, key_of, numbers_of, puzzle_for, started, usual_shape }
 import ./wording { describe_dead_end }
 
 // A hint's lines, without its number or their indents.
@@ -263,4 +263,16 @@ test "of two forced dominoes, one that plays no part is left out" {
     13,
     "Rule out the 2-3 at A4 and B4. It would force the 3-4 at F5 and F6, which would leave no place for the 1-4.",
   )
+}
+
+// This is too rare to find among drawn puzzles, so the open places are chosen by hand.
+test "if either of two forced dominoes would do, the earlier stays" {
+  // E1's last place is the 1-2 at D1 and E1. One domino takes D1, and the other takes the 1-2.
+  grid = grid_of(2, "00112012")
+  open = [0, 1, 2, 3, 6].map(column => across(0, column))
+  forced = [across(0, 2), across(0, 6)].map(place => Forced { need: :square(place.first), place })
+  for chain in [forced, forced.reversed()] {
+    both = DeadEnd { place: across(0, 0), chain, stranded: :square(across(0, 3).second) }
+    expect without_idle_dominoes(grid, open, both).chain == chain[..1]
+  }
 }
