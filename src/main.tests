@@ -567,9 +567,7 @@ test "--pages hints still prints the numbers and the hints" with scenarios {
          Rule out the 0-0 at A3 and A4. It would leave no place for the 0-4.
          Then A3 has one partner left.
       15. Find the 2-3. C3 has one partner left.
-      16. Find the 2-5.
-         Rule out the 0-5 at E3 and F3. It would strand D5.
-         Then E3 has one partner left.
+      16. Find the 2-5. It fits in only one place.
       17. Find the 0-2. F3 has one partner left.
       18. Find the 6-6. D4 has one partner left.
       19. Find the 1-1. H4 has one partner left.
@@ -1307,5 +1305,156 @@ test "a hint doesn't blame a forced domino that plays no part" with scenarios {
 
       """
     expect run_command("--set 4 --grade hard --seed 219 --hints") == CommandResult { stdout }
+  })
+}
+
+test "a hint whose domino has one place left says just that" with scenarios {
+  with_tool(() => {
+    stdout = """
+      Puzzle 5: hard, double-six set, 8x7 rectangle
+
+      6  0  1  6  3  6  6  0
+      2  2  5  5  3  2  5  1
+      3  4  1  6  6  2  5  2
+      3  5  5  3  4  1  3  0
+      6  3  4  4  5  1  6  0
+      4  1  3  0  2  1  5  2
+      0  0  4  4  4  1  0  2
+
+      Hints
+      1. Find the 0-5. It fits in only one place.
+      2. Find the 2-2. H7 has one partner left.
+      3. Find the 2-6.
+         Rule out the 0-4 at B7 and C7. It would strand A7.
+         Rule out the 0-6 at A1 and B1. It would force the 0-1 at H1 and H2, which would force the 0-0 at A7 and B7, which would strand H5.
+         Then A1 has one partner left.
+      4. Find the 3-3.
+         Rule out the 3-4 at A3 and B3. It would force the 2-3 at E2 and F2, which would leave no place for the 3-3.
+         Then A3 has one partner left.
+      5. Find the 2-3. It fits in only one place.
+      6. Find the 4-6.
+         Rule out the 3-6 at A5 and B5. It would strand E1.
+         Then A5 has one partner left.
+      7. Find the 6-6. E3 has one partner left.
+      8. Find the 3-6. F1 has one partner left.
+      9. Find the 0-0. A7 has one partner left.
+      10. Find the 0-6. H5 has one partner left.
+      11. Find the 5-6. G1 has one partner left.
+      12. Find the 1-6. D1 has one partner left.
+      13. Find the 0-2. B1 has one partner left.
+      14. Find the 0-1. H1 has one partner left.
+      15. Find the 5-5. D2 has one partner left.
+      16. Find the 2-5. H3 has one partner left.
+      17. Find the 1-2. F3 has one partner left.
+      18. Find the 0-3. G4 has one partner left.
+      19. Find the 2-4. E6 has one partner left.
+      20. Find the 1-1. F7 has one partner left.
+      21. Find the 1-5. F5 has one partner left.
+      22. Find the 1-4. C3 has one partner left.
+      23. Find the 3-5. B4 has one partner left.
+      24. Find the 4-5. C4 has one partner left.
+      25. Find the 3-4. E4 has one partner left.
+      26. Find the 0-4. D5 has one partner left.
+      27. Find the 1-3. B6 has one partner left.
+      28. Find the 4-4. C7 has one partner left.
+
+      """
+    expect run_command("--grade hard --seed 5 --hints") == CommandResult { stdout }
+  })
+}
+
+test "a hint names the square that has one partner left, though --explain names the other"
+    with scenarios {
+  with_tool(() => {
+    stdout = """
+      Puzzle 133: medium, double-four set, 6x5 rectangle
+
+      0  0  1  1  3  2
+      4  4  3  1  3  4
+      1  2  2  0  3  1
+      0  3  3  4  4  2
+      0  1  0  2  2  4
+
+      Drawn in
+      The 2-3 at E1 and F1.
+
+      Hints
+      1. Find the 0-0.
+         Rule out the 0-1 at A3 and A4. It would strand A5.
+         Rule out the 2-4 at E4 and F4. It would strand F5.
+         Rule out the 2-4 at E4 and E5. It would strand F5.
+         Rule out the 3-4 at C4 and D4. It would strand E4.
+         Rule out the 0-3 at A4 and B4. It would strand C4.
+         Then A4 has one partner left.
+      2. Find the 0-4. A1 has one partner left.
+      3. Find the 0-1. B1 has one partner left.
+      4. Find the 1-1. D1 has one partner left.
+      5. Find the 3-4. C2 has one partner left.
+      6. Find the 3-3. E2 has one partner left.
+      7. Find the 1-4. F2 has one partner left.
+      8. Find the 1-2. A3 has one partner left.
+      9. Find the 0-2. C3 has one partner left.
+      10. Find the 1-3. B4 has one partner left.
+      11. Find the 0-3. C4 has one partner left.
+      12. Find the 4-4. It fits in only one place.
+      13. Find the 2-4. F4 has one partner left.
+      14. Find the 2-2. D5 has one partner left.
+
+      """
+    expect run_command("--set 4 --grade medium --seed 133 --start 1 --hints")
+      == CommandResult { stdout }
+  })
+}
+
+test "hints drop both needless rule-outs and a needless forced domino" with scenarios {
+  with_tool(() => {
+    stdout = """
+      Puzzle 904: hard, double-five set, 7x6 rectangle
+
+      3  0  1  2  4  0  4
+      5  0  1  0  4  0  2
+      4  5  1  2  5  3  1
+      3  2  3  2  5  2  4
+      0  1  5  4  0  3  5
+      3  3  1  2  5  4  1
+
+      Hints
+      1. Find the 2-2. It fits in only one place.
+      2. Find the 3-3. It fits in only one place.
+      3. Find the 4-4. It fits in only one place.
+      4. Find the 5-5. It fits in only one place.
+      5. Find the 0-2.
+         Rule out the 0-1 at C2 and D2. It would leave no place for the 1-1.
+         Then D2 has one partner left.
+      6. Find the 3-5.
+         Rule out the 1-5 at B3 and C3. It would force the 2-5 at D6 and E6, which would strand C6.
+         Rule out the 2-3 at A4 and B4. It would force the 3-4 at F5 and F6, which would force the 2-4 at F4 and G4, which would leave no place for the 1-4.
+         Rule out the 2-3 at B4 and C4. It would force the 2-5 at D6 and E6, which would force the 1-2 at G2 and G3, which would leave no place for the 1-3.
+         Rule out the 2-4 at F4 and G4. It would leave no place for the 2-3.
+         Rule out the 3-5 at F5 and G5. It would force the 1-4 at G3 and G4, which would strand G6.
+         Rule out the 0-3 at A1 and B1. It would force the 3-5 at C4 and C5, which would force the 1-1 at C2 and C3, which would strand C1.
+         Then A1 has one partner left.
+      7. Find the 1-3.
+         Rule out the 2-3 at B4 and C4. It would force the 2-5 at D6 and E6, which would force the 1-2 at G2 and G3, which would leave no place for the 1-3.
+         Then C4 has one partner left.
+      8. Find the 1-1. It fits in only one place.
+      9. Find the 0-0. B1 has one partner left.
+      10. Find the 0-4. F1 has one partner left.
+      11. Find the 0-3. F2 has one partner left.
+      12. Find the 1-2. G2 has one partner left.
+      13. Find the 3-4.
+         Rule out the 2-3 at A4 and B4. It would force the 3-4 at F5 and F6, which would leave no place for the 1-4.
+         Then A4 has one partner left.
+      14. Find the 2-5. B3 has one partner left.
+      15. Find the 2-3. It fits in only one place.
+      16. Find the 4-5. G4 has one partner left.
+      17. Find the 0-1. A5 has one partner left.
+      18. Find the 1-5. C5 has one partner left.
+      19. Find the 2-4. D5 has one partner left.
+      20. Find the 0-5. E5 has one partner left.
+      21. Find the 1-4. F6 has one partner left.
+
+      """
+    expect run_command("--set 5 --grade hard --seed 904 --hints") == CommandResult { stdout }
   })
 }
