@@ -5,6 +5,7 @@ import ./model { Numbers, Spot, read_square }
 import ./plain_text
 import ./reasoning { Step }
 import ./samples { across, grid_of, key_of, numbers_of, puzzle_for, started, usual_shape }
+import ./square_names { square_name }
 import ./wording { describe_dead_end }
 
 // A hint's lines, without its number or their indents.
@@ -74,25 +75,26 @@ fn Desk.ruled_out_by(self, sentence: Str) -> Spot? {
   if pictured.spots_for(stranded).is_empty() { spot } else { none }
 }
 
+// Returns the domino or the square that a hint ends by saying has only one way to go.
+fn reason_in(lines: [Text]) -> Text {
+  match lines[lines.size - 1].words().list() {
+    ["Find", "the", name, "It", "fits", "in", "only", "one", "place."] => name.trim_suffix(".")
+    ["Then", "the", name, "fits", "in", "only", "one", "place."] => name
+    [.., square, "has", "one", "partner", "left."] => square
+    else => panic("it gives one of the two reasons")
+  }
+}
+
 // Returns the spot that a hint leads to, or none if any sentence in it is untrue.
 fn Desk.follow(self, lines: [Text]) -> Spot? {
-  (domino, some(beside)) = lines[0].trim_prefix("Find the ").cut('.') else panic("it has a period")
   var desk = copy self
   for sentence in lines[1..max(lines.size - 1, 1)] {
     wrong = try desk.ruled_out_by(sentence)
     desk.open.retain(spot => spot != wrong)
   }
 
-  reason = if lines.size == 1 { beside.trim_start() } else { lines[lines.size - 1] }
-  subject = match reason.words().list() {
-    ["It", "fits", "in", "only", "one", "place."] => domino
-    ["Then", "the", name, "fits", "in", "only", "one", "place."] => name
-    [.., square, "has", "one", "partner", "left."] => square
-    else => panic("it gives one of the two reasons")
-  }
-
-  [spot] = desk.spots_for(subject) else return none
-  if @name(spot) == domino { spot } else { none }
+  [spot] = desk.spots_for(reason_in(lines)) else return none
+  if lines[0].starts_with("Find the {@name(spot)}.") { spot } else { none }
 }
 
 // Returns the sentence with as few of its forced dominoes as leave it true, and the earlier of two.
@@ -157,14 +159,20 @@ fn expect_good_hints(set: Int, is_frame: Bool, grade: Grade, seed: Int, start: S
     lines = hints[drawn.size - start]
     spot = desk.follow(lines) else panic("every sentence is true")
 
-    // It's the domino that the steps draw next, for the same reason.
+    // It's the domino that the steps draw next.
     Place { first, second } = forced.place
     expect spot == ((first.row, first.column), (second.row, second.column))
-    words = lines[lines.size - 1].words().list()
-    match forced.need {
-      :square(square) => expect read_square(words[words.size - 5]) == (square.row, square.column)
-      :tile(_) => expect words.last() == "place."
+
+    // It has the step's reason, unless that needs a rule-out and another reason doesn't.
+    own_reason = match forced.need {
+      :square(square) => square_name(square)
+      :tile(tile) => "{tile}"
     }
+
+    reasons = [own_reason, desk.name(spot), square_name(first), square_name(second)]
+    plain_reason = reasons.first_where(reason => desk.spots_for(reason) == [spot])
+    expect (lines.size == 1) == (plain_reason is not none)
+    expect reason_in(lines) == (plain_reason else own_reason)
 
     rule_outs = lines.filter(line => line.starts_with("Rule out "))
     expect lines.size == if rule_outs.is_empty() { 1 } else { rule_outs.size + 2 }
