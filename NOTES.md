@@ -19,7 +19,8 @@ None.
 9. No hint takes harder reasoning than that grade.
 10. Every domino that's drawn in is in the key, and just those are crossed off.
 11. Any one page says enough to make the same puzzle and start again.
-12. A hint never has me picture a domino that plays no part.
+12. A hint never has me picture a domino that plays no part, or rule anything out when its domino is
+    already forced.
 
 ## Other rules
 - The sets go from double-one to double-eighteen, the largest that's sold.
@@ -40,8 +41,11 @@ With `--hints`:
 - A puzzle's number makes the same puzzle as it does without.
 - A square is named by its column's letter and its row's number, from A1 at the top left. Letters
   skip I and O, and after Z come AA, AB and so on. A hole's rows and columns count.
-- There's a hint for each domino that isn't drawn in, in the order that `--explain` draws them, and
-  for the same reason. They're numbered from 1.
+- There's a hint for each domino that isn't drawn in, in the order that `--explain` draws them.
+  They're numbered from 1.
+- A hint gives `--explain`'s reason, unless that needs a rule-out and another reason doesn't. Then it
+  says that the domino fits in only one place, if so, or else names its square that has one partner
+  left: the upper or left, if both have.
 - Hints don't allow for dominoes that were found out of order. If I've drawn a later one, a hint
   still leads to its domino, but one of its rule-outs may name squares that I've already covered.
 - A hint gives every rule-out that its sentences need, and none that they can do without. These

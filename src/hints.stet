@@ -26,8 +26,17 @@ pub spec fn is_within_grade(rule_outs: [DeadEnd], grade: Grade) -> Bool {
   every dead_end in rule_outs { allows(grade, :rule_out(dead_end)) }
 }
 
+// The hint finds this domino. Only one with no rule-out may give another reason.
+pub spec fn leads_to(hint: Hint, find: Forced) -> Bool {
+  hint.find == find or (hint.rule_outs.is_empty() and hint.find.place == find.place)
+}
+
+pub spec fn are_in_order(hints: [Hint], found: [Forced]) -> Bool {
+  hints.size == found.size and every at, hint in hints { leads_to(hint, found[at]) }
+}
+
 pub spec fn are_hints_for(made: Puzzle, hints: [Hint]) -> Bool {
-  hints.map(hint => hint.find) == finds(made.steps) and every hint in hints {
+  are_in_order(hints, finds(made.steps)) and every hint in hints {
     agrees_with(hint, made.key) and is_within_grade(hint.rule_outs, made.grade)
   }
 }
@@ -40,7 +49,7 @@ pub fn hints_for(made: Puzzle) -> List<Hint> {
   // Only the dominoes that are drawn close places here. What was ruled out stays open.
   var drawn = made.drawn_in, open = open_places(made.grid, made.drawn_in)
   for at, step in made.steps {
-    invariant hints.map(hint => hint.find) == finds(made.steps[..at])
+    invariant are_in_order(hints, finds(made.steps[..at]))
     invariant is_within(made.key, open) and is_within_grade(ruled_out, made.grade)
     invariant every hint in hints {
       agrees_with(hint, made.key) and is_within_grade(hint.rule_outs, made.grade)
@@ -82,9 +91,17 @@ fn reworded(open: [Place], drawn: [Place], dead_end: DeadEnd) -> DeadEnd {
   DeadEnd { ..dead_end, chain, stranded }
 }
 
-// Which dominoes a sentence can do without depends on the rule-outs before it, so those are chosen
-// first. Then some may have to go, if they only served to force a domino that's been left out.
 fn plainest_hint(grid: Grid, open: [Place], candidates: [DeadEnd], find: Forced) -> Hint {
+  claim leads_to(result, find)
+  claim every grade: Grade {
+    if is_within_grade(candidates, grade) { is_within_grade(result.rule_outs, grade) }
+  }
+
+  if as_forced_now(grid, open, find) is some(plain) { return Hint { rule_outs: [], find: plain } }
+
+  // Which dominoes a sentence can do without depends on the rule-outs before it, so those are
+  // chosen first. Then some may have to go, if they only served to force a domino that's been left
+  // out.
   var left = copy open, rule_outs = List<DeadEnd>()
   for dead_end in shortest_hint(grid, open, candidates, find).rule_outs {
     rule_outs.push(without_idle_dominoes(grid, left, dead_end))
@@ -150,17 +167,21 @@ fn with_any_reasons(grid: Grid, open: [Place], dead_end: DeadEnd) -> DeadEnd {
   claim result.place == dead_end.place
 
   var left = after_laying(grid, open, dead_end.place), chain = List<Forced>()
-  for Forced { need, place } in dead_end.chain {
-    reason = needs_met(grid, place)
-      .first_where(met => left.all(other => other == place or not meets(grid, other, met)))
-    chain.push(Forced { need: reason else need, place })
-    left = after_laying(grid, left, place)
+  for forced in dead_end.chain {
+    chain.push(as_forced_now(grid, left, forced) else forced)
+    left = after_laying(grid, left, forced.place)
   }
 
   DeadEnd { ..dead_end, chain }
 }
 
-fn needs_met(grid: Grid, place: Place) -> List<Need> {
+// Returns the domino with the first reason that forces it among these open places, if any does: its
+// own reason, its being a unique pair, its upper or left square, or its other square.
+fn as_forced_now(grid: Grid, open: [Place], forced: Forced) -> Forced? {
+  place = forced.place
   tile = grid.tile_at(place) else panic("a step's places are on the board")
-  [:square(place.first), :square(place.second), :tile(tile)]
+  reasons: List<Need> = [forced.need, :tile(tile), :square(place.first), :square(place.second)]
+  reasons
+    .first_where(need => open.all(other => other == place or not meets(grid, other, need)))
+    .map(need => Forced { need, place })
 }

@@ -254,13 +254,18 @@ test "a domino that only led to one that's been drawn isn't blamed for what's st
 }
 
 test "a forced domino is left out if the ruled-out one takes the last place itself" {
-  // In --explain, this would force the 0-3 at F2 and F3.
+  // In --explain, this would force the 0-4 at B3 and C3.
   expect_in_hard_hint(
-    6,
-    31,
-    15,
-    "Rule out the 1-3 at G3 and G4. It would leave no place for the 3-3.",
+    4,
+    43,
+    8,
+    "Rule out the 1-4 at F2 and F3. It would leave no place for the 0-1.",
   )
+}
+
+test "a rule-out goes altogether if it would only take the last place of the domino to find" {
+  // In --explain, the 1-3 at G3 and G4 would force the 0-3, and leave no place for the 3-3.
+  expect_in_hard_hint(6, 31, 15, "Find the 3-3. It fits in only one place.")
 }
 
 test "of two forced dominoes, one that plays no part is left out" {
