@@ -100,6 +100,7 @@ printed until it has passed this check:
 - With `--start N`, the dominoes to draw in are the first N that the steps draw, and each is in the key.
 - The hints follow the dominoes that the steps draw from the start, in the same order. One that has
   rule-outs gives the same reason. None looks further ahead than the printed grade allows.
+- A hint has no rule-out if the start and the earlier hints' dominoes already force its domino.
 - Once the hints are broken into lines, each line gets its own space on a page, in order and above
   the bottom margin.
 
@@ -131,7 +132,7 @@ printed until it has passed this check:
 - There's one hint for each domino that isn't drawn in. Each of its sentences is true, and no rule-out
   could be left out with the others still true. A rule-out names no forced domino that it would be
   true without, and otherwise differs from `--explain`'s only where that's no longer true.
-- A hint has no rule-out if its domino is already forced, and keeps `--explain`'s reason where it can.
+- A hint with no rule-out keeps `--explain`'s reason where it can.
 - The labels name the right rows and columns. The hint pages read as the printed hints do, and split
   a hint only if it's longer than a page.
 - The checklist is the whole set, and without a start the puzzle's page gives no border away: two

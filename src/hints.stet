@@ -4,7 +4,7 @@ import ./grade { Grade, allows }
 import ./grid { Grid, is_answer }
 import ./puzzle { Puzzle }
 import ./reasoning {
-  DeadEnd, Forced, Need, Step, after_forced, after_laying, is_dead_end, is_within, meets,
+  DeadEnd, Forced, Need, Step, after_forced, after_laying, is_dead_end, is_open, is_within, meets,
   open_places,
 }
 import ./shapes { Place }
@@ -35,10 +35,29 @@ pub spec fn are_in_order(hints: [Hint], found: [Forced]) -> Bool {
   hints.size == found.size and every at, hint in hints { leads_to(hint, found[at]) }
 }
 
-pub spec fn are_hints_for(made: Puzzle, hints: [Hint]) -> Bool {
-  are_in_order(hints, finds(made.steps)) and every hint in hints {
-    agrees_with(hint, made.key) and is_within_grade(hint.rule_outs, made.grade)
+// With just these dominoes drawn, this place is the last for one of its squares or for its domino.
+pub spec fn is_forced(grid: Grid, drawn: [Place], place: Place) -> Bool {
+  any need: Need {
+    meets(grid, place, need) and every other: Place {
+      if other != place and meets(grid, other, need) { not is_open(grid, drawn, other) }
+    }
   }
+}
+
+// No hint rules anything out if the start and the earlier hints' dominoes already force its own.
+pub spec fn are_direct(grid: Grid, drawn_in: [Place], hints: [Hint]) -> Bool {
+  every at, hint in hints {
+    drawn = drawn_in + hints[..at].map(earlier => earlier.find.place)
+    hint.rule_outs.is_empty() or not is_forced(grid, drawn, hint.find.place)
+  }
+}
+
+pub spec fn are_hints_for(made: Puzzle, hints: [Hint]) -> Bool {
+  are_in_order(hints, finds(made.steps))
+    and are_direct(made.grid, made.drawn_in, hints)
+    and every hint in hints {
+      agrees_with(hint, made.key) and is_within_grade(hint.rule_outs, made.grade)
+    }
 }
 
 pub fn hints_for(made: Puzzle) -> List<Hint> {
@@ -50,6 +69,9 @@ pub fn hints_for(made: Puzzle) -> List<Hint> {
   var drawn = made.drawn_in, open = open_places(made.grid, made.drawn_in)
   for at, step in made.steps {
     invariant are_in_order(hints, finds(made.steps[..at]))
+    invariant drawn == made.drawn_in + hints.map(hint => hint.find.place)
+    invariant every place in open { is_open(made.grid, drawn, place) }
+    invariant are_direct(made.grid, made.drawn_in, hints)
     invariant is_within(made.key, open) and is_within_grade(ruled_out, made.grade)
     invariant every hint in hints {
       agrees_with(hint, made.key) and is_within_grade(hint.rule_outs, made.grade)
@@ -93,6 +115,13 @@ fn reworded(open: [Place], drawn: [Place], dead_end: DeadEnd) -> DeadEnd {
 
 fn plainest_hint(grid: Grid, open: [Place], candidates: [DeadEnd], find: Forced) -> Hint {
   claim leads_to(result, find)
+  claim every need: Need {
+    if meets(grid, find.place, need)
+        and open.all(other => other == find.place or not meets(grid, other, need)) {
+      result.rule_outs.is_empty()
+    }
+  }
+
   claim every grade: Grade {
     if is_within_grade(candidates, grade) { is_within_grade(result.rule_outs, grade) }
   }

@@ -1,7 +1,7 @@
 // An impasse is a list of places that simple reasoning can't cross any off. It shows that a puzzle
 // needs more than that reasoning, in whatever order its steps are tried.
 import ./grid { Grid }
-import ./reasoning { Need, Step, are_rivals, is_real, meets }
+import ./reasoning { Need, Step, are_rivals, is_open, is_real, meets }
 import ./shapes { Place }
 import ./tiles { full_set }
 
@@ -26,8 +26,7 @@ pub spec fn strands_nothing(grid: Grid, open: [Place]) -> Bool {
 // These places are on the board, and neither the drawn-in dominoes nor steps of these kinds can
 // close any, as `places_left` claims.
 pub spec fn blocks(grid: Grid, open: [Place], steps: [Step], drawn_in: [Place]) -> Bool {
-  open.all(place => grid.tile_at(place) is not none)
-    and open.all(place => not drawn_in.any(laid => are_rivals(grid, laid, place)))
+  open.all(place => is_open(grid, drawn_in, place))
     and forces_nothing(grid, open)
     and (every step in steps {
       if step is :rule_out(dead_end) { dead_end.chain.is_empty() and strands_nothing(grid, open) }

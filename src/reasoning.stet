@@ -129,16 +129,18 @@ pub spec fn draws_within(steps: [Step], layout: [Place]) -> Bool {
   }
 }
 
+// The place is on the board, and none of these dominoes is its rival.
+pub spec fn is_open(grid: Grid, drawn: [Place], place: Place) -> Bool {
+  grid.tile_at(place) is not none and not drawn.any(laid => are_rivals(grid, laid, place))
+}
+
 // Returns the places that are open when these dominoes are drawn, and nothing is ruled out.
 pub fn open_places(grid: Grid, drawn: [Place]) -> List<Place> {
   claim every answer: List<Place> {
     if is_answer(grid, answer) and is_within(drawn, answer) { is_within(answer, result) }
   }
 
-  claim every place: Place {
-    result.has(place)
-      == (grid.tile_at(place) is not none and not drawn.any(laid => are_rivals(grid, laid, place)))
-  }
+  claim every place: Place { result.has(place) == is_open(grid, drawn, place) }
 
   var open = places_among(grid.numbers.keys())
   for at, place in drawn {
@@ -146,11 +148,7 @@ pub fn open_places(grid: Grid, drawn: [Place]) -> List<Place> {
       if is_answer(grid, answer) and is_within(drawn, answer) { is_within(answer, open) }
     }
 
-    invariant every other: Place {
-      open.has(other)
-        == (grid.tile_at(other) is not none
-          and not drawn[..at].any(laid => are_rivals(grid, laid, other)))
-    }
+    invariant every other: Place { open.has(other) == is_open(grid, drawn[..at], other) }
 
     open = after_laying(grid, open, place)
   }
