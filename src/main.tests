@@ -1458,3 +1458,10 @@ test "hints drop both needless rule-outs and a needless forced domino" with scen
     expect run_command("--set 5 --grade hard --seed 904 --hints") == CommandResult { stdout }
   })
 }
+
+test "the medium tip gives both of the medium steps" with scenarios {
+  with_tool(() => {
+    expect saved_pages("--grade medium --seed 1")[0].content
+      .contains(">Tip: leave each number a partner and each domino a place.<")
+  })
+}
