@@ -108,26 +108,35 @@ pub fn options(numbers: Numbers, highest: Int, open: [Spot]) -> List<List<Spot>>
     + whole_set(highest).map(pair => open.filter(spot => pair_at(numbers, spot) == pair))
 }
 
-// Whether it's enough to lay each domino that's the only one for a square or a pair. With
-// `looks_ahead`, a spot is also ruled out if it clashes with all that a square or a pair has left.
-pub fn is_settled(
-  numbers: Numbers,
-  highest: Int,
-  looks_ahead: Bool,
-  drawn_in: [Spot] = [],
-) -> Bool {
+// What a solver looks out for when she pictures a domino.
+pub data Lookout { squares: Bool, pairs: Bool }
+
+// Whether it's enough to lay each domino that's the only one for a square or a pair, and to rule
+// out each spot that clashes with all that's left for one of those that she looks out for.
+pub fn is_settled_by(numbers: Numbers, highest: Int, lookout: Lookout, drawn_in: [Spot]) -> Bool {
+  square_count = squares_of(numbers).size
   var open = all_spots(numbers)
   for laid in drawn_in { open = after_laying(numbers, open, laid) }
   loop {
     size_before = open.size
-    for left in options(numbers, highest, open) {
-      if left.size == 1 or looks_ahead {
+    for at, left in options(numbers, highest, open) {
+      is_watched = if at < square_count { lookout.squares } else { lookout.pairs }
+      if left.size == 1 or is_watched {
         open.retain(spot => left.has(spot) or not left.all(other => clash(numbers, spot, other)))
       }
     }
 
     if open.size == size_before { return open.size == whole_set(highest).size }
   }
+}
+
+pub fn is_settled(
+  numbers: Numbers,
+  highest: Int,
+  looks_ahead: Bool,
+  drawn_in: [Spot] = [],
+) -> Bool {
+  is_settled_by(numbers, highest, Lookout { squares: looks_ahead, pairs: looks_ahead }, drawn_in)
 }
 
 // The easiest grade that finishes a puzzle, given that the hardest does.

@@ -59,6 +59,19 @@ test "the domino that the tip names fits in only one place" (seed: u32) {
   expect model.pairs(printed).count(((low, high)) => "{low}-{high}" == named) == 1
 }
 
+test "the easy steps, and looking out for just what its tip names, finish a medium sheet" (
+  set: SmallSet,
+  is_frame: Bool,
+  seed: u32,
+) {
+  set_time_limit(120s)
+  shape = usual_shape(set, is_frame)
+  svg = sheet_for(set, shape, :medium, seed, :letter, :puzzle)
+  advice = between(svg, ">Tip: ", "<")
+  lookout = model.Lookout { squares: advice.contains("number"), pairs: advice.contains("domino") }
+  expect model.is_settled_by(read_numbers(group(svg, "puzzle"), shape.outer), set, lookout, [])
+}
+
 test "the puzzle's page has no borders but the board's edges" {
   is_frame = each(false, true)
   svg = sheet_for(6, usual_shape(6, is_frame), :easy, 1, :letter, :puzzle)
