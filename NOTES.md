@@ -29,7 +29,8 @@ None.
 - `--frame` alone chooses the frame, whatever the grade, so double-three's is only ever easy.
   `--hole` needs `--size`, and implies `--frame`.
 - One puzzle number may have the same borders in several grades.
-- An easy sheet names a domino to look for, but not where it is. Other sheets give a general tip.
+- An easy sheet names a domino to look for, but not where it is. Other sheets give a general tip,
+  and a medium one's covers both of the medium steps.
 - The SVG's title, which a browser shows in its tab, is just the caption's first line.
 - `--out` replaces a file that's already there, and the numbers are printed as well.
 - `--pages` and `--paper` only affect what `--out` saves.

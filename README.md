@@ -128,7 +128,8 @@ printed until it has passed this check:
   up, what it suggests works.
 - The text and the SVG show the puzzle that was checked, and its key. Both are read back for every
   set, and sheets from double-four to double-six are solved by trying every layout.
-- Each sentence of `--explain` is true, and so are the sheet's grade and the domino in its tip.
+- Each sentence of `--explain` is true, and so are the grade in the sheet's words and the domino in
+  its tip. The easy steps and what a medium tip names are enough to finish its puzzle.
 - There's one hint for each domino that isn't drawn in. Each of its sentences is true, and no rule-out
   could be left out with the others still true. A rule-out names no forced domino that it would be
   true without, and otherwise differs from `--explain`'s only where that's no longer true.

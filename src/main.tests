@@ -1103,7 +1103,7 @@ test "with any start, all that's said of the grade is true of the sheet that's h
           first_hint = between(printed, "\n1. Find the ", ".")
           ("Easy", "Look for the {first_hint} next.", "only one way to go", 0)
         }
-        "medium" => ("Medium", "Tip: rule out", "look one domino ahead", 1)
+        "medium" => ("Medium", "Tip: leave each", "look one domino ahead", 1)
         else => ("Hard", "Tip: picture", "look two or three dominoes ahead", 3)
       }
 

@@ -150,7 +150,7 @@ fn tip(made: Puzzle) -> Text {
   match made.grade {
     :easy if not made.drawn_in.is_empty() => "Look for the {next_domino(made)} next."
     :easy => "Start with the {unique_pair(made.grid)}. It fits in only one place."
-    :medium => "Tip: rule out any pair that would strand a number."
+    :medium => "Tip: leave each number a partner and each domino a place."
     :hard => "Tip: picture a domino, and follow what it would force."
   }
 }

@@ -233,7 +233,7 @@ fn words_on(printed: Page) -> List<Text> {
 test "both pages give the puzzle's own grade, set and number, and words that suit the grade" {
   (grade, title, advice, reasoning) = each(
     (Grade.easy, "Easy", "Start with the ", "At every turn, some domino has only one way to go."),
-    (:medium, "Medium", "Tip: rule out any pair", "To find it, you have to look one domino ahead."),
+    (:medium, "Medium", "Tip: leave each number", "To find it, you have to look one domino ahead."),
     (
       :hard,
       "Hard",

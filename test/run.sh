@@ -81,7 +81,7 @@ expect_checksums "3297118818 3190" "655405195 22721" --seed 1
 expect_checksums "3640444874 7277" "1163035417 42860" --set 9 --frame --grade hard --seed 2 --paper a4
 expect_checksums "1071515923 3299" "3414415302 21928" --size 28x2 --seed 3
 expect_checksums "244540244 4406" "1271364947 29460" --seed 1 --hints
-expect_checksums "4244142753 15042" "827558976 89646" --set 12 --grade medium --seed 4 --hints
+expect_checksums "4244142753 15042" "4092936774 89653" --set 12 --grade medium --seed 4 --hints
 
 # The 96x96 frame is one square thick, so it's either easy or ambiguous.
 expect_exit 1 "$PROGRAM" --set 18 --size 96x96 --hole 94x94 --grade hard --seed 1
