@@ -67,8 +67,7 @@ pub fn hints_for(made: Puzzle) -> List<Hint> {
 
   // Only the dominoes that are drawn close places here. What was ruled out stays open.
   var drawn = made.drawn_in, open = open_places(made.grid, made.drawn_in)
-  for at, step in made.steps {
-    invariant are_in_order(hints, finds(made.steps[..at]))
+  for step in made.steps {
     invariant drawn == made.drawn_in + hints.map(hint => hint.find.place)
     invariant every place in open { is_open(made.grid, drawn, place) }
     invariant are_direct(made.grid, made.drawn_in, hints)

@@ -144,10 +144,6 @@ pub fn open_places(grid: Grid, drawn: [Place]) -> List<Place> {
 
   var open = places_among(grid.numbers.keys())
   for at, place in drawn {
-    invariant every answer: List<Place> {
-      if is_answer(grid, answer) and is_within(drawn, answer) { is_within(answer, open) }
-    }
-
     invariant every other: Place { open.has(other) == is_open(grid, drawn[..at], other) }
 
     open = after_laying(grid, open, place)
@@ -171,10 +167,12 @@ pub fn places_left(grid: Grid, steps: [Step], drawn_in: [Place] = []) -> List<Pl
 
   var open = open_places(grid, drawn_in)
   for at, step in steps {
+    // An impasse stays open, which is why no easier grade can finish.
     invariant every stuck: List<Place> {
       if blocks(grid, stuck, steps, drawn_in) { is_within(stuck, open) }
     }
 
+    // So does every answer, which is why there's only one if just the key is left.
     invariant every answer: List<Place> {
       if is_answer(grid, answer) and is_within(drawn_in, answer) {
         is_within(answer, open) and draws_within(steps[..at], answer)
