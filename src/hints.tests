@@ -216,6 +216,10 @@ test "after any start, each hint stands alone with the drawn-in dominoes on the 
   expect_good_hints(4, is_frame: false, each(Grade.all), seed: each(1, 441), start: each(1..=7))
 }
 
+test "the hints hold where a start leaves a hard puzzle medium or easy" {
+  expect_good_hints(6, is_frame: false, grade: :hard, seed: 5, start: each(3, 14))
+}
+
 test "the hints hold with two-digit numbers and rows" {
   set_time_limit(120s)
   expect_good_hints(10, is_frame: each(false, true), grade: each(Grade.all), seed: 1)

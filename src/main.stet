@@ -117,6 +117,11 @@ fn run(options: Options) {
     any maker.make(_, _, _) returned some(bare) { is_started_from(bare, options.start, made) }
   }
 
+  // --explain begins from the bare numbers, whatever the start.
+  claim before plain_text.steps(explained) {
+    explained.drawn_in.is_empty() and explained.grade == options.grade
+  }
+
   shape = choose_shape(options)
   empty = Board(options.set, shape) catch refusal {
     fail Failure.refused("the {shape} can't be tiled: {refusal}")

@@ -67,6 +67,14 @@ for board in "--grade hard" "--grade hard --frame" "--size 380x1" "--size 1x380"
   [ "$(grep -c '^<polyline ' sheet.svg)" -eq 190 ]  # An X has two strokes.
 done
 
+# The largest set is graded again from its start, which may or may not lower the grade.
+expect_exit 0 "$PROGRAM" --set 18 --grade hard --seed 1 --start 20 --hints --out sheet.svg
+expect_text out "Puzzle 1: hard, "
+expect_exit 0 "$PROGRAM" --set 18 --grade hard --seed 1 --start 95 --hints --out sheet.svg
+expect_text out "Puzzle 1: easy (made as hard), "
+expect_text sheet.svg "20x19 rectangle · start 95 · made as hard"
+[ "$(grep -c 'Rule out' out)" -eq 0 ]
+
 # A puzzle's number makes what it always has. The first checksum is of what's printed, and the
 # second is of the sheet.
 expect_checksums() {
