@@ -1082,36 +1082,35 @@ fn grade_of_printed(stdout: Str, set: Int) -> Text {
 
 type SmallSet = Int where 4 <= it <= 6
 
-// A long start nearly always leaves a puzzle easy, so this tries each length.
 test "with any start, all that's said of the grade is true of the sheet that's handed out" (
   set: SmallSet,
   asked: Grade,
   seed: u32,
+  pick: u8,
 ) with scenarios {
   set_time_limit(120s)
+  start = Int(pick) % (model.whole_set(set).size / 2 + 1)
   with_tool(() => {
-    for start in 0..=model.whole_set(set).size / 2 {
-      arguments = "--set {set} --grade {asked} --seed {seed} --start {start}"
-      printed = run_command("{arguments} --hints").stdout
-      grade = grade_of_printed(printed, set)
-      made_as = if grade == asked.name { "" } else { " (made as {asked})" }
-      expect printed.starts_with("Puzzle {seed}: {grade}{made_as}, ")
+    arguments = "--set {set} --grade {asked} --seed {seed} --start {start}"
+    printed = run_command("{arguments} --hints").stdout
+    grade = grade_of_printed(printed, set)
+    made_as = if grade == asked.name { "" } else { " (made as {asked})" }
+    expect printed.starts_with("Puzzle {seed}: {grade}{made_as}, ")
 
-      (title, tip, reasoning, most_pictured) = match grade {
-        "easy" if start == 0 => ("Easy", "Start with the ", "only one way to go", 0)
-        "easy" => {
-          first_hint = between(printed, "\n1. Find the ", ".")
-          ("Easy", "Look for the {first_hint} next.", "only one way to go", 0)
-        }
-        "medium" => ("Medium", "Tip: leave each", "look one domino ahead", 1)
-        else => ("Hard", "Tip: picture", "look two or three dominoes ahead", 3)
+    (title, tip, reasoning, most_pictured) = match grade {
+      "easy" if start == 0 => ("Easy", "Start with the ", "only one way to go", 0)
+      "easy" => {
+        first_hint = between(printed, "\n1. Find the ", ".")
+        ("Easy", "Look for the {first_hint} next.", "only one way to go", 0)
       }
-
-      expect printed.lines().all(line => line.count("would") <= most_pictured)
-      [front, back] = saved_pages(arguments) else panic("it has two pages")
-      expect [front, back].all(part => part.content.contains(">{title} · double-"))
-      expect front.content.contains(">{tip}") and back.content.contains(reasoning)
+      "medium" => ("Medium", "Tip: leave each", "look one domino ahead", 1)
+      else => ("Hard", "Tip: picture", "look two or three dominoes ahead", 3)
     }
+
+    expect printed.lines().all(line => line.count("would") <= most_pictured)
+    [front, back] = saved_pages(arguments) else panic("it has two pages")
+    expect [front, back].all(part => part.content.contains(">{title} · double-"))
+    expect front.content.contains(">{tip}") and back.content.contains(reasoning)
   })
 }
 
