@@ -16,7 +16,7 @@ None.
    goes for labels, hints and crosses too, and no hint is left off the pages.
 8. Each hint stands alone. With just the drawn-in dominoes and the earlier hints' on the board, every
    sentence in it is true, and it leads to its domino in the key.
-9. No hint takes harder reasoning than that grade.
+9. No hint takes harder reasoning than the sheet's grade.
 10. Every domino that's drawn in is in the key, and just those are crossed off.
 11. Any one page says enough to make the same puzzle and start again.
 12. A hint never has me picture a domino that plays no part, or rule anything out when its domino is
@@ -72,12 +72,12 @@ With `--start N`:
 - N is a whole number, and at most half of the set's dominoes, rounded down. Anything else is a wrong
   option.
 - The numbers, `--explain`, the key's borders and the paper are the same as without.
-- If the start lowers the grade, the caption, the tip and the key's sentence are the lower grade's.
-  The hints then follow that grade's own steps from the start, wherever the rules above say
-  `--explain`'s.
 - The dominoes are listed after the numbers, in that order, with squares named as in the hints. The
   sheet still has labels only with `--hints`.
 - On the puzzle's page they're outlined as in the key. There's no dot at their corners, or at the
   middle of their long sides.
 - In the checklist, each has an X, which bends to pass between its numbers and touches neither.
 - An easy sheet's tip is "Look for the 1-3 next.", with the first hint's domino, even without `--hints`.
+- If the start lowers the grade, the caption, the tip and the key's sentence are the lower grade's.
+  The hints then follow that grade's own steps from the start, wherever the rules above say
+  `--explain`'s.
