@@ -1464,3 +1464,11 @@ test "the medium tip gives both of the medium steps" with scenarios {
       .contains(">Tip: leave each number a partner and each domino a place.<")
   })
 }
+
+test "three dominoes can take a hard double-four puzzle down to easy" with scenarios {
+  with_tool(() => {
+    printed = run_command("--set 4 --grade hard --seed 0 --start 3 --hints").stdout
+    expect printed.starts_with("Puzzle 0: easy (made as hard), ")
+      and not printed.contains("Rule out")
+  })
+}
