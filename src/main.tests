@@ -1,24 +1,12 @@
 // These tests run the real main on a simulated machine.
 import server/scenarios { CommandResult, read_file, run_command, write_file }
-import ./model { read_square }
+import ./command_tests/helpers { grade_of_printed, saved_pages }
+import ./model
 import ./svg_reader {
   Label, Page, bands, between, expect_readable, group, labels, pages_of, read_borders, read_numbers,
 }
 
-fn with_tool(scene: fn()) { scenarios.run(main, autostart: false, scene) }
-
-fn refusal(message: Str) -> CommandResult {
-  CommandResult { exit_code: 2, stderr: "dominoes: {message}\n" }
-}
-
-test "the options choose the board" with scenarios {
-  with_tool(() => {
-    expect run_command("").stdout.contains("8x7 rectangle")
-    expect run_command("--set 4 --size 10x3").stdout.contains("10x3 rectangle")
-    expect run_command("--frame").stdout.contains("9x9 frame (5x5 hole)")
-    expect run_command("--size 10x8 --hole 6x4").stdout.contains("10x8 frame (6x4 hole)")
-  })
-}
+pub fn with_tool(scene: fn()) { scenarios.run(main, autostart: false, scene) }
 
 test "the heading gives the grade" with scenarios {
   with_tool(() => {
@@ -62,22 +50,6 @@ test "when it gives up, each thing that it suggests makes a puzzle" with scenari
     (_, after) = gave_up.stderr.trim_end().cut_text("Try an easier grade, or a usual board: ")
     expect after is some(suggested)
       and run_command("{suggested} --seed 1").stdout.starts_with("Puzzle 1: {grade}, ")
-  })
-}
-
-test "a board that can't be tiled is refused, with the reason" with scenarios {
-  with_tool(() => {
-    expect run_command("--size 8x8") == refusal(
-      "the 8x8 rectangle can't be tiled: it has 64 squares, and a double-six set covers 56"
-    )
-    expect run_command("--set 9 --size 15x9 --hole 5x5") == refusal(
-      "the 15x9 frame (5x5 hole) can't be tiled: however the dominoes are laid, 2 squares stay bare"
-    )
-    expect run_command("--size 9x8 --hole 2x8") == refusal(
-      "the 9x8 frame (2x8 hole) can't be tiled: its hole leaves no room for a frame on all four sides"
-    )
-    expect run_command("--set 1 --frame")
-      == refusal("a double-one set is too small to make a frame")
   })
 }
 
@@ -589,11 +561,6 @@ test "--pages hints still prints the numbers and the hints" with scenarios {
   })
 }
 
-fn saved_pages(arguments: Str) -> List<Page> {
-  expect run_command("{arguments} -o a.svg").exit_code == 0
-  pages_of(read_file("a.svg") else panic("it was saved"))
-}
-
 fn look_of(part: Page) -> (Int, Int, List<Label>) {
   (part.width, part.height, labels(part.content))
 }
@@ -1066,18 +1033,6 @@ test "where a start lowers the grade, the sheet and the hints are the lower grad
     expect not printed.contains("Rule out")
     expect front.content.contains(">Look for the {between(printed, "\n1. Find the ", ".")} next.<")
   })
-}
-
-// Grades a printed rectangle with the plain model, from its numbers and any drawn-in dominoes.
-fn grade_of_printed(stdout: Str, set: Int) -> Text {
-  rows = stdout.split_text("\n\n").get(1) else panic("the numbers follow the heading")
-  numbers = rows.lines().map(row => row.words().map(word => word.to_int()))
-  listed = (stdout.cut_text("Drawn in\n").1 else "").cut_text("\n\n").0
-  drawn_in = listed.lines().map(line => {
-    (read_square(between(line, " at ", " ")), read_square(between(line, " and ", ".")))
-  })
-
-  model.grade(numbers, set, drawn_in)
 }
 
 type SmallSet = Int where 4 <= it <= 6

@@ -1,0 +1,32 @@
+// Choosing a set and a board, and what's refused.
+import server/scenarios { CommandResult, run_command }
+import ../main { with_tool }
+
+fn refusal(message: Str) -> CommandResult {
+  CommandResult { exit_code: 2, stderr: "dominoes: {message}\n" }
+}
+
+test "the options choose the board" with scenarios {
+  with_tool(() => {
+    expect run_command("").stdout.contains("8x7 rectangle")
+    expect run_command("--set 4 --size 10x3").stdout.contains("10x3 rectangle")
+    expect run_command("--frame").stdout.contains("9x9 frame (5x5 hole)")
+    expect run_command("--size 10x8 --hole 6x4").stdout.contains("10x8 frame (6x4 hole)")
+  })
+}
+
+test "a board that can't be tiled is refused, with the reason" with scenarios {
+  with_tool(() => {
+    expect run_command("--size 8x8") == refusal(
+      "the 8x8 rectangle can't be tiled: it has 64 squares, and a double-six set covers 56"
+    )
+    expect run_command("--set 9 --size 15x9 --hole 5x5") == refusal(
+      "the 15x9 frame (5x5 hole) can't be tiled: however the dominoes are laid, 2 squares stay bare"
+    )
+    expect run_command("--size 9x8 --hole 2x8") == refusal(
+      "the 9x8 frame (2x8 hole) can't be tiled: its hole leaves no room for a frame on all four sides"
+    )
+    expect run_command("--set 1 --frame")
+      == refusal("a double-one set is too small to make a frame")
+  })
+}
