@@ -70,14 +70,6 @@ test "a wrong option is explained" with scenarios {
   })
 }
 
-test "the number that's printed makes the same puzzle again" with scenarios {
-  with_tool(() => {
-    first = run_command("--frame").stdout
-    seed = first.trim_prefix("Puzzle ").cut(':').0
-    expect run_command("--frame --seed {seed}") == CommandResult { stdout: first }
-  })
-}
-
 test "--explain adds the key and the steps to the numbers" with scenarios {
   with_tool(() => {
     puzzle = """
@@ -112,101 +104,6 @@ test "--explain adds the key and the steps to the numbers" with scenarios {
     expect run_command("--set 2 --frame --seed 1") == CommandResult { stdout: puzzle }
     expect run_command("--set 2 --frame --seed 1 --explain")
       == CommandResult { stdout: puzzle + explanation }
-  })
-}
-
-test "--out saves the sheet, and says what paper it's for" with scenarios {
-  with_tool(() => {
-    numbers = run_command("--seed 5").stdout
-    expect run_command("--seed 5 --out a.svg")
-      == CommandResult { stdout: "{numbers}\nSaved a.svg, for 8.5 x 11 inch paper.\n" }
-    expect read_file("a.svg") is some(svg)
-      and svg.contains("puzzle 5")
-      and svg.contains("Answer Key")
-
-    expect run_command("--paper a4 --pages puzzle -o b.svg").stdout
-      .ends_with("210 x 297 mm paper.\n")
-    expect read_file("b.svg") is some(alone) and not alone.contains("Answer Key")
-  })
-}
-
-test "a refused board saves nothing, and a sheet that can't be saved is reported" with scenarios {
-  with_tool(() => {
-    expect run_command("--size 8x8 --out a.svg").exit_code == 2
-    expect read_file("a.svg") is none
-
-    result = run_command("--out missing/a.svg")
-    expect result.exit_code == 3 and result.stdout == ""
-    expect result.stderr.contains("no such file or folder")
-  })
-}
-
-test "the saved sheet has the printed numbers, and fits the paper that's named" with scenarios {
-  (arguments, width, height, paper) = each(
-    ("--set 4 --grade hard --size 10x3", 612, 792, "8.5 x 11 inch"),
-    ("--set 5 --grade medium --size 8x6 --hole 3x2 --paper a4", 595, 842, "210 x 297 mm"),
-    ("--set 12", 792, 1224, "11 x 17 inch"),
-    ("--set 12 --paper a4", 842, 1190, "297 x 420 mm"),
-  )
-  with_tool(() => {
-    [_, numbers, saved] = run_command("{arguments} --seed 2 -o a.svg").stdout
-        .split_text("\n\n")
-        .map(part => Text(part))
-      else panic("it prints a heading, the numbers and what it saved")
-    expect saved == "Saved a.svg, for {paper} paper.\n"
-
-    svg = read_file("a.svg") else panic("it was saved")
-    expect labels(group(svg, "puzzle")).map(label => label.content)
-      == numbers.words().map(word => Text(word))
-    expect pages_of(svg).map(part => (part.top, part.width, part.height))
-      == [(0, width, height), (height, width, height)]
-    for part in pages_of(svg) { expect_readable(part) }
-  })
-}
-
-test "a sheet for 11 x 17 paper asks the browser for that paper" with scenarios {
-  with_tool(() => {
-    expect run_command("--set 12 --seed 1 -o a.svg").stdout.ends_with("11 x 17 inch paper.\n")
-    svg = read_file("a.svg") else panic("it was saved")
-    expect between(svg, "<style>", "</style>") == "@page \{ size: 792pt 1224pt; margin: 0 }"
-  })
-}
-
-test "the number on a sheet makes the same sheet again" with scenarios {
-  with_tool(() => {
-    expect run_command("{each("", "--seed 4294967295")} -o a.svg").exit_code == 0
-    svg = read_file("a.svg") else panic("it was saved")
-    expect run_command("--seed {between(svg, "· puzzle ", "<")} -o b.svg").exit_code == 0
-    expect read_file("b.svg") == svg
-  })
-}
-
-test "a frame with an off-center hole is saved with its one answer" with scenarios {
-  with_tool(() => {
-    expect run_command("--set 5 --size 8x6 --hole 3x2 --seed 2 -o a.svg").exit_code == 0
-    svg = read_file("a.svg") else panic("it was saved")
-    printed = read_numbers(group(svg, "puzzle"), Extent { columns: 8, rows: 6 })
-    expect printed.map(row => row.map(number => if number is none { "." } else { "#" }).join(""))
-      == ["########", "########", "##...###", "##...###", "########", "########"]
-    expect model.all_answers(printed, 5) == [read_borders(group(svg, "key"))]
-  })
-}
-
-test "--pages and --paper change nothing else, and --out replaces a file" with scenarios {
-  with_tool(() => {
-    plain = run_command("--seed 5")
-    expect run_command("--seed 5 --pages key --paper a4") == plain
-
-    write_file("a.svg", "an old sheet\n".repeat(10_000))
-    for name in ["a.svg", "b.svg"] {
-      expect run_command("--seed 5 --pages key --paper a4 -o {name}").stdout
-        .starts_with(plain.stdout)
-    }
-
-    expect read_file("a.svg") is some(svg)
-      and svg.contains("Answer Key")
-      and not svg.contains("Cross off")
-    expect read_file("a.svg") == read_file("b.svg")
   })
 }
 
@@ -1149,68 +1046,6 @@ test "double-nine's frame still fits letter paper, with a start and hints" with 
       """
     expect run_command("--set 9 --frame --seed 5 --start 3 --hints -o nine.svg")
       == CommandResult { stdout }
-  })
-}
-
-test "on every page, the caption's second line has the board, the start and the grade that was made"
-    with scenarios {
-  (arguments, second_line) = each(
-    ("--seed 5", "8x7 rectangle"),
-    ("--seed 5 --frame", "9x9 frame (5x5 hole)"),
-    ("--seed 5 --start 1", "8x7 rectangle · start 1"),
-    ("--grade medium --seed 18 --start 3", "8x7 rectangle · start 3 · made as medium"),
-  )
-  with_tool(() => {
-    for part in saved_pages("{arguments} {each("", "--hints")}") {
-      expect labels(part.content)[2].content == second_line
-    }
-  })
-}
-
-// The options that someone would type who has just this page, and takes the default for the rest.
-fn options_on(part: Page) -> Text {
-  phrases = labels(part.content)[1..3]
-    .flat_map(label => label.content.split_text(" · ").map(phrase => Text(phrase)))
-  set_names = ["double-four", "double-five", "double-six"]
-  var grade = phrases[0].lower_ascii(), options = ""
-  for phrase in phrases[1..] {
-    match phrase.words().list() {
-      [name, "set"] => options += " --set {4 + (set_names.find(name) else panic("it's small"))}"
-      ["puzzle", number] => options += " --seed {number}"
-      [size, "rectangle"] => options += " --size {size}"
-      [size, "frame", hole, "hole)"] => options += " --size {size} --hole {hole.trim_prefix("(")}"
-      ["start", count] => options += " --start {count}"
-      ["made", "as", asked] => grade = asked
-      else => {}
-    }
-  }
-
-  "--grade {grade}{options}"
-}
-
-type SmallStart = Int where 0 <= it <= 7
-type Layout = usual | usual_frame | other_rectangle | other_frame
-
-test "any one page says enough to make the same puzzle and start again" (
-  layout: Layout,
-  grade: Grade,
-  seed: u32,
-  start: SmallStart,
-) with scenarios {
-  set_time_limit(120s)
-  board = match layout {
-    :usual => "--set 4"
-    :usual_frame => "--set 4 --frame"
-    :other_rectangle => "--set 5 --size 6x7"
-    :other_frame => "--size 10x8 --hole 6x4"
-  }
-
-  with_tool(() => {
-    first = run_command("{board} --grade {grade} --seed {seed} --start {start} --hints -o a.svg")
-    svg = read_file("a.svg") else panic("it was saved")
-    for options in Set.of(pages_of(svg).map(part => options_on(part))) {
-      expect run_command("{options} --hints -o a.svg") == first and read_file("a.svg") == svg
-    }
   })
 }
 

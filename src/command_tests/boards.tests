@@ -1,6 +1,9 @@
 // Choosing a set and a board, and what's refused.
-import server/scenarios { CommandResult, run_command }
+import server/scenarios { CommandResult, read_file, run_command }
 import ../main { with_tool }
+import ../model
+import ../shapes { Extent }
+import ../svg_reader { group, read_borders, read_numbers }
 
 fn refusal(message: Str) -> CommandResult {
   CommandResult { exit_code: 2, stderr: "dominoes: {message}\n" }
@@ -28,5 +31,16 @@ test "a board that can't be tiled is refused, with the reason" with scenarios {
     )
     expect run_command("--set 1 --frame")
       == refusal("a double-one set is too small to make a frame")
+  })
+}
+
+test "a frame with an off-center hole is saved with its one answer" with scenarios {
+  with_tool(() => {
+    expect run_command("--set 5 --size 8x6 --hole 3x2 --seed 2 -o a.svg").exit_code == 0
+    svg = read_file("a.svg") else panic("it was saved")
+    printed = read_numbers(group(svg, "puzzle"), Extent { columns: 8, rows: 6 })
+    expect printed.map(row => row.map(number => if number is none { "." } else { "#" }).join(""))
+      == ["########", "########", "##...###", "##...###", "########", "########"]
+    expect model.all_answers(printed, 5) == [read_borders(group(svg, "key"))]
   })
 }
