@@ -107,392 +107,6 @@ test "--explain adds the key and the steps to the numbers" with scenarios {
   })
 }
 
-test "--hints adds a hint for each domino to the numbers" with scenarios {
-  with_tool(() => {
-    stdout = """
-      Puzzle 1: medium, double-three set, 5x4 rectangle
-
-      0  0  3  1  3
-      1  1  3  1  0
-      3  2  0  3  2
-      1  2  0  2  2
-
-      Hints
-      1. Find the 3-3. It fits in only one place.
-      2. Find the 0-0.
-         Rule out the 0-1 at A1 and A2. It would strand B1.
-         Then A1 has one partner left.
-      3. Find the 0-1. It fits in only one place.
-      4. Find the 1-3. D1 has one partner left.
-      5. Find the 1-1. A2 has one partner left.
-      6. Find the 2-3. A3 has one partner left.
-      7. Find the 0-3. C3 has one partner left.
-      8. Find the 2-2. E3 has one partner left.
-      9. Find the 1-2. A4 has one partner left.
-      10. Find the 0-2. C4 has one partner left.
-
-      """
-    expect run_command("--set 3 --grade medium --seed 1 --hints") == CommandResult { stdout }
-  })
-}
-
-test "the hints come before --explain, and each gives just its own rule-outs" with scenarios {
-  with_tool(() => {
-    stdout = """
-      Puzzle 24: medium, double-three set, 5x4 rectangle
-
-      1  2  2  3  1
-      2  3  0  1  1
-      2  3  0  0  2
-      0  0  3  3  1
-
-      Hints
-      1. Find the 1-1.
-         Rule out the 1-1 at D2 and E2. It would leave no place for the 0-1.
-         Then the 1-1 fits in only one place.
-      2. Find the 2-3.
-         Rule out the 1-3 at D1 and D2. It would leave no place for the 0-1.
-         Then D1 has one partner left.
-      3. Find the 1-2. B1 has one partner left.
-      4. Find the 2-2. A2 has one partner left.
-      5. Find the 0-2. E3 has one partner left.
-      6. Find the 0-1. D2 has one partner left.
-      7. Find the 3-3. B2 has one partner left.
-      8. Find the 0-3. C3 has one partner left.
-      9. Find the 0-0. A4 has one partner left.
-      10. Find the 1-3. D4 has one partner left.
-
-      +---+---+---+---+---+
-      | 1   2 | 2   3 | 1 |
-      +---+---+---+---+   +
-      | 2 | 3 | 0   1 | 1 |
-      +   +   +---+---+---+
-      | 2 | 3 | 0 | 0   2 |
-      +---+---+   +---+---+
-      | 0   0 | 3 | 3   1 |
-      +---+---+---+---+---+
-
-      1. Rule out the 1-3 at rows 1 and 2, column 4. It would leave no place for the 0-1.
-      2. Rule out the 1-1 at row 2, columns 4 and 5. It would leave no place for the 0-1.
-      3. The 1-1 fits in only one place: rows 1 and 2, column 5.
-      4. The square at row 1, column 4 has one partner left: draw the 2-3 at row 1, columns 3 and 4.
-      5. The square at row 1, column 2 has one partner left: draw the 1-2 at row 1, columns 1 and 2.
-      6. The square at row 2, column 1 has one partner left: draw the 2-2 at rows 2 and 3, column 1.
-      7. The square at row 3, column 5 has one partner left: draw the 0-2 at row 3, columns 4 and 5.
-      8. The square at row 2, column 4 has one partner left: draw the 0-1 at row 2, columns 3 and 4.
-      9. The square at row 2, column 2 has one partner left: draw the 3-3 at rows 2 and 3, column 2.
-      10. The square at row 3, column 3 has one partner left: draw the 0-3 at rows 3 and 4, column 3.
-      11. The square at row 4, column 1 has one partner left: draw the 0-0 at row 4, columns 1 and 2.
-      12. The square at row 4, column 4 has one partner left: draw the 1-3 at row 4, columns 4 and 5.
-
-      Saved sheet.svg, for 8.5 x 11 inch paper.
-
-      """
-    expect run_command("--set 3 --grade medium --seed 24 --hints --explain -o sheet.svg")
-      == CommandResult { stdout }
-  })
-}
-
-test "a hint repeats a rule-out that an earlier hint gave" with scenarios {
-  with_tool(() => {
-    stdout = """
-      Puzzle 24: hard, double-three set, 5x4 rectangle
-
-      0  0  1  2  2
-      1  3  1  0  1
-      3  3  2  0  3
-      2  1  2  0  3
-
-      Hints
-      1. Find the 1-1. It fits in only one place.
-      2. Find the 0-1.
-         Rule out the 3-3 at A3 and B3. It would leave no place for the 2-3.
-         Rule out the 1-3 at A2 and B2. It would force the 2-3 at A3 and A4, which would strand B3.
-         Rule out the 0-0 at A1 and B1. It would force the 1-3 at A2 and A3, which would force the 2-3 at B3 and C3, which would strand B2.
-         Then A1 has one partner left.
-      3. Find the 0-3. B1 has one partner left.
-      4. Find the 2-3.
-         Rule out the 3-3 at A3 and B3. It would leave no place for the 2-3.
-         Then A3 has one partner left.
-      5. Find the 1-3. B3 has one partner left.
-      6. Find the 1-2. E2 has one partner left.
-      7. Find the 0-2. D1 has one partner left.
-      8. Find the 2-2. C3 has one partner left.
-      9. Find the 0-0. D3 has one partner left.
-      10. Find the 3-3. E3 has one partner left.
-
-      """
-    expect run_command("--set 3 --grade hard --seed 24 --hints") == CommandResult { stdout }
-  })
-}
-
-test "after column Z come AA, AB and so on" with scenarios {
-  with_tool(() => {
-    stdout = """
-      Puzzle 3: easy, double-six set, 28x2 rectangle
-
-      0  1  4  3  6  3  0  1  4  6  0  1  0  0  4  1  5  1  4  1  2  2  3  3  5  6  6  5
-      2  6  2  5  2  2  2  1  4  5  1  6  0  6  6  3  4  5  3  3  3  5  0  0  2  4  4  5
-
-      Hints
-      1. Find the 1-1. It fits in only one place.
-      2. Find the 1-2. It fits in only one place.
-      3. Find the 1-3. It fits in only one place.
-      4. Find the 0-4. It fits in only one place.
-      5. Find the 6-6. Q2 has one partner left.
-      6. Find the 0-5. It fits in only one place.
-      7. Find the 2-3. X1 has one partner left.
-      8. Find the 3-3. W2 has one partner left.
-      9. Find the 0-0. It fits in only one place.
-      10. Find the 5-5. It fits in only one place.
-      11. Find the 4-6. AC1 has one partner left.
-      12. Find the 4-4. J1 has one partner left.
-      13. Find the 5-6. AB1 has one partner left.
-      14. Find the 0-6. K1 has one partner left.
-      15. Find the 1-6. M1 has one partner left.
-      16. Find the 0-3. Z1 has one partner left.
-      17. Find the 3-6. F1 has one partner left.
-      18. Find the 0-2. G1 has one partner left.
-      19. Find the 0-1. A1 has one partner left.
-      20. Find the 2-6. A2 has one partner left.
-      21. Find the 2-2. F2 has one partner left.
-      22. Find the 1-5. K2 has one partner left.
-      23. Find the 4-5. S1 has one partner left.
-      24. Find the 1-4. T1 has one partner left.
-      25. Find the 3-5. T2 has one partner left.
-      26. Find the 3-4. D1 has one partner left.
-      27. Find the 2-5. C2 has one partner left.
-      28. Find the 2-4. AA2 has one partner left.
-
-      """
-    expect run_command("--size 28x2 --seed 3 --hints") == CommandResult { stdout }
-  })
-}
-
-test "a hole's rows and columns count in a square's name, and there's no column I" with scenarios {
-  with_tool(() => {
-    stdout = """
-      Puzzle 7: easy, double-six set, 9x9 frame (5x5 hole)
-
-      0  4  1  1  5  0  0  5  0
-      0  3  6  6  2  5  2  2  2
-      6  3                 2  2
-      6  4                 4  3
-      0  6                 2  0
-      4  6                 3  4
-      4  1                 5  4
-      1  4  6  5  5  5  2  1  1
-      1  5  3  3  1  3  3  6  0
-
-      Hints
-      1. Find the 0-1. It fits in only one place.
-      2. Find the 1-2. It fits in only one place.
-      3. Find the 3-6. H9 has one partner left.
-      4. Find the 2-6. It fits in only one place.
-      5. Find the 1-6. C2 has one partner left.
-      6. Find the 1-5. D1 has one partner left.
-      7. Find the 1-1. A9 has one partner left.
-      8. Find the 5-6. It fits in only one place.
-      9. Find the 5-5. E8 has one partner left.
-      10. Find the 1-3. F9 has one partner left.
-      11. Find the 3-3. D9 has one partner left.
-      12. Find the 3-4. B3 has one partner left.
-      13. Find the 0-4. B1 has one partner left.
-      14. Find the 0-3. B2 has one partner left.
-      15. Find the 6-6. A3 has one partner left.
-      16. Find the 2-3. J4 has one partner left.
-      17. Find the 0-6. A5 has one partner left.
-      18. Find the 0-2. J5 has one partner left.
-      19. Find the 0-5. J1 has one partner left.
-      20. Find the 0-0. F1 has one partner left.
-      21. Find the 2-5. F2 has one partner left.
-      22. Find the 2-2. J2 has one partner left.
-      23. Find the 2-4. H3 has one partner left.
-      24. Find the 4-6. B6 has one partner left.
-      25. Find the 3-5. H6 has one partner left.
-      26. Find the 4-4. J6 has one partner left.
-      27. Find the 1-4. A7 has one partner left.
-      28. Find the 4-5. B8 has one partner left.
-
-      Saved frame.svg, for 8.5 x 11 inch paper.
-
-      """
-    expect run_command("--frame --seed 7 --hints --pages puzzle -o frame.svg")
-      == CommandResult { stdout }
-  })
-}
-
-test "double-nine's hints have two-digit rows, and its sheet fits letter paper" with scenarios {
-  with_tool(() => {
-    stdout = """
-      Puzzle 7: easy, double-nine set, 11x10 rectangle
-
-      0  2  6  5  2  0  5  6  6  4  1
-      3  7  7  7  9  3  0  5  3  9  3
-      9  5  8  6  1  6  8  2  2  4  1
-      7  0  7  3  6  3  9  3  8  4  7
-      4  1  5  3  1  7  1  9  9  0  5
-      2  1  6  2  9  4  0  8  8  8  1
-      7  9  7  1  0  4  6  6  9  1  8
-      4  2  5  5  0  0  6  4  0  4  3
-      4  0  5  4  2  8  1  3  8  5  2
-      3  9  2  8  9  7  7  6  5  2  8
-
-      Hints
-      1. Find the 1-1. It fits in only one place.
-      2. Find the 1-2. It fits in only one place.
-      3. Find the 0-1. It fits in only one place.
-      4. Find the 2-2. It fits in only one place.
-      5. Find the 2-3. It fits in only one place.
-      6. Find the 2-8. L10 has one partner left.
-      7. Find the 3-3. It fits in only one place.
-      8. Find the 1-5. It fits in only one place.
-      9. Find the 1-8. L7 has one partner left.
-      10. Find the 3-5. It fits in only one place.
-      11. Find the 0-6. It fits in only one place.
-      12. Find the 7-8. F9 has one partner left.
-      13. Find the 0-0. It fits in only one place.
-      14. Find the 2-6. It fits in only one place.
-      15. Find the 0-3. A1 has one partner left.
-      16. Find the 2-7. It fits in only one place.
-      17. Find the 4-7. A5 has one partner left.
-      18. Find the 5-9. A3 has one partner left.
-      19. Find the 7-7. B2 has one partner left.
-      20. Find the 6-8. C3 has one partner left.
-      21. Find the 0-7. B4 has one partner left.
-      22. Find the 1-7. L4 has one partner left.
-      23. Find the 5-6. C5 has one partner left.
-      24. Find the 6-6. H1 has one partner left.
-      25. Find the 3-7. F5 has one partner left.
-      26. Find the 4-6. G7 has one partner left.
-      27. Find the 4-9. F6 has one partner left.
-      28. Find the 1-4. K1 has one partner left.
-      29. Find the 3-9. K2 has one partner left.
-      30. Find the 3-6. F2 has one partner left.
-      31. Find the 4-4. K3 has one partner left.
-      32. Find the 8-9. G4 has one partner left.
-      33. Find the 0-5. G2 has one partner left.
-      34. Find the 0-2. F1 has one partner left.
-      35. Find the 5-7. D1 has one partner left.
-      36. Find the 1-9. E2 has one partner left.
-      37. Find the 1-6. E4 has one partner left.
-      38. Find the 3-8. H4 has one partner left.
-      39. Find the 9-9. H5 has one partner left.
-      40. Find the 0-8. K5 has one partner left.
-      41. Find the 8-8. H6 has one partner left.
-      42. Find the 7-9. C7 has one partner left.
-      43. Find the 6-9. H7 has one partner left.
-      44. Find the 2-4. A8 has one partner left.
-      45. Find the 2-9. E9 has one partner left.
-      46. Find the 1-3. G9 has one partner left.
-      47. Find the 0-4. H8 has one partner left.
-      48. Find the 4-5. K8 has one partner left.
-      49. Find the 5-5. D8 has one partner left.
-      50. Find the 3-4. A9 has one partner left.
-      51. Find the 0-9. B9 has one partner left.
-      52. Find the 2-5. C9 has one partner left.
-      53. Find the 4-8. D9 has one partner left.
-      54. Find the 5-8. J9 has one partner left.
-      55. Find the 6-7. G10 has one partner left.
-
-      Saved nine.svg, for 8.5 x 11 inch paper.
-
-      """
-    expect run_command("--set 9 --seed 7 --hints -o nine.svg") == CommandResult { stdout }
-  })
-}
-
-test "--pages hints still prints the numbers and the hints" with scenarios {
-  with_tool(() => {
-    stdout = """
-      Puzzle 92: medium, double-six set, 8x7 rectangle
-
-      2  5  0  1  4  5  3  3
-      4  3  3  4  6  3  5  6
-      0  0  3  2  5  0  5  1
-      0  6  6  6  2  2  4  1
-      4  2  0  5  3  1  4  1
-      5  2  0  0  2  6  1  5
-      6  1  6  3  2  4  1  4
-
-      Hints
-      1. Find the 0-1. It fits in only one place.
-      2. Find the 1-3. It fits in only one place.
-      3. Find the 1-2. It fits in only one place.
-      4. Find the 5-6. A7 has one partner left.
-      5. Find the 4-4. It fits in only one place.
-      6. Find the 5-5. It fits in only one place.
-      7. Find the 2-4.
-         Rule out the 0-5 at E3 and F3. It would strand D5.
-         Rule out the 2-5 at A1 and B1. It would strand E3.
-         Then A1 has one partner left.
-      8. Find the 3-5. B1 has one partner left.
-      9. Find the 4-5. F1 has one partner left.
-      10. Find the 3-3. G1 has one partner left.
-      11. Find the 3-4. C2 has one partner left.
-      12. Find the 3-6. E2 has one partner left.
-      13. Find the 1-6. H2 has one partner left.
-      14. Find the 0-0.
-         Rule out the 0-0 at A3 and A4. It would leave no place for the 0-4.
-         Then A3 has one partner left.
-      15. Find the 2-3. C3 has one partner left.
-      16. Find the 2-5. It fits in only one place.
-      17. Find the 0-2. F3 has one partner left.
-      18. Find the 6-6. D4 has one partner left.
-      19. Find the 1-1. H4 has one partner left.
-      20. Find the 0-4. A5 has one partner left.
-      21. Find the 2-6. B4 has one partner left.
-      22. Find the 0-5. C5 has one partner left.
-      23. Find the 0-6. C6 has one partner left.
-      24. Find the 0-3. D6 has one partner left.
-      25. Find the 2-2. E6 has one partner left.
-      26. Find the 4-6. F6 has one partner left.
-      27. Find the 1-5. G6 has one partner left.
-      28. Find the 1-4. G7 has one partner left.
-
-      Saved hints.svg, for 210 x 297 mm paper.
-
-      """
-    expect run_command("--grade medium --seed 92 --hints --pages hints --paper a4 -o hints.svg")
-      == CommandResult { stdout }
-  })
-}
-
-fn look_of(part: Page) -> (Int, Int, List<Label>) {
-  (part.width, part.height, labels(part.content))
-}
-
-test "the hint pages lie between the puzzle and the key, and each kind can be saved alone"
-    with scenarios {
-  set_time_limit(120s)
-  board = each("--grade medium", "--paper a4", "--size 28x2")
-  with_tool(() => {
-    [front, hint_pages, back, both] = ["puzzle", "hints", "key", "both"].map(pages => {
-      saved_pages("{board} --seed 92 --hints --pages {pages}").map(part => look_of(part))
-    }) else panic("there are four")
-
-    expect front.map(look => look.2[0].content) == ["Find the Hidden Dominoes"]
-    expect not hint_pages.is_empty() and hint_pages.all(look => look.2[0].content == "Hints")
-    expect back.map(look => look.2[0].content) == ["Answer Key"]
-    expect both == front + hint_pages + back
-    expect [front[0], back[0]].all(look => look.2.any(label => label.content == "H"))
-  })
-}
-
-test "--hints changes neither the puzzle nor --explain, and without it there are no labels" (
-  grade: Grade,
-  seed: u32,
-) with scenarios {
-  set_time_limit(120s)
-  with_tool(() => {
-    arguments = "--set 4 --grade {grade} --seed {seed} --explain"
-    (before, some(rest)) =
-      run_command("{arguments} --hints").stdout.cut_text("Hints\n") else panic("it prints hints")
-    expect run_command(arguments).stdout == before + (rest.cut_text("\n\n").1 else "")
-    expect saved_pages(arguments).map(part => bands(part.content).size) == [0, 0]
-  })
-}
-
 test "--start lists the first dominoes after the numbers" with scenarios {
   with_tool(() => {
     stdout = """
@@ -1046,205 +660,6 @@ test "double-nine's frame still fits letter paper, with a start and hints" with 
       """
     expect run_command("--set 9 --frame --seed 5 --start 3 --hints -o nine.svg")
       == CommandResult { stdout }
-  })
-}
-
-test "a hint doesn't blame a forced domino that plays no part" with scenarios {
-  with_tool(() => {
-    stdout = """
-      Puzzle 219: hard, double-four set, 6x5 rectangle
-
-      0  1  4  3  1  3
-      0  2  4  0  0  3
-      1  2  2  2  0  2
-      3  3  1  4  1  2
-      4  4  1  0  4  3
-
-      Hints
-      1. Find the 1-1. It fits in only one place.
-      2. Find the 4-4.
-         Rule out the 3-4 at A4 and A5. It would strand B5.
-         Then A5 has one partner left.
-      3. Find the 0-0.
-         Rule out the 0-1 at A2 and A3. It would strand A1.
-         Rule out the 0-4 at C2 and D2. It would strand D5.
-         Rule out the 0-2 at A2 and B2. It would force the 2-4 at C2 and C3, which would strand D3.
-         Then A2 has one partner left.
-      4. Find the 1-4.
-         Rule out the 2-2 at B3 and C3. It would force the 1-3 at A3 and A4, which would strand B4.
-         Rule out the 1-2 at B1 and B2. It would force the 3-4 at C1 and D1, which would force the 2-3 at F4 and F5, which would strand B3.
-         Then B1 has one partner left.
-      5. Find the 0-3.
-         Rule out the 1-3 at D1 and E1. It would force the 0-3 at E2 and F2, which would strand F1.
-         Then D1 has one partner left.
-      6. Find the 2-4.
-         Rule out the 2-2 at B2 and B3. It would force the 1-3 at A3 and A4, which would strand B4.
-         Then B2 has one partner left.
-      7. Find the 0-1. E2 has one partner left.
-      8. Find the 3-3. F1 has one partner left.
-      9. Find the 2-2.
-         Rule out the 2-2 at B3 and C3. It would strand B4.
-         Then C3 has one partner left.
-      10. Find the 0-2. E3 has one partner left.
-      11. Find the 1-3. A4 has one partner left.
-      12. Find the 2-3. B3 has one partner left.
-      13. Find the 0-4. D4 has one partner left.
-      14. Find the 1-2. E4 has one partner left.
-      15. Find the 3-4. E5 has one partner left.
-
-      """
-    expect run_command("--set 4 --grade hard --seed 219 --hints") == CommandResult { stdout }
-  })
-}
-
-test "a hint whose domino has one place left says just that" with scenarios {
-  with_tool(() => {
-    stdout = """
-      Puzzle 5: hard, double-six set, 8x7 rectangle
-
-      6  0  1  6  3  6  6  0
-      2  2  5  5  3  2  5  1
-      3  4  1  6  6  2  5  2
-      3  5  5  3  4  1  3  0
-      6  3  4  4  5  1  6  0
-      4  1  3  0  2  1  5  2
-      0  0  4  4  4  1  0  2
-
-      Hints
-      1. Find the 0-5. It fits in only one place.
-      2. Find the 2-2. H7 has one partner left.
-      3. Find the 2-6.
-         Rule out the 0-4 at B7 and C7. It would strand A7.
-         Rule out the 0-6 at A1 and B1. It would force the 0-1 at H1 and H2, which would force the 0-0 at A7 and B7, which would strand H5.
-         Then A1 has one partner left.
-      4. Find the 3-3.
-         Rule out the 3-4 at A3 and B3. It would force the 2-3 at E2 and F2, which would leave no place for the 3-3.
-         Then A3 has one partner left.
-      5. Find the 2-3. It fits in only one place.
-      6. Find the 4-6.
-         Rule out the 3-6 at A5 and B5. It would strand E1.
-         Then A5 has one partner left.
-      7. Find the 6-6. E3 has one partner left.
-      8. Find the 3-6. F1 has one partner left.
-      9. Find the 0-0. A7 has one partner left.
-      10. Find the 0-6. H5 has one partner left.
-      11. Find the 5-6. G1 has one partner left.
-      12. Find the 1-6. D1 has one partner left.
-      13. Find the 0-2. B1 has one partner left.
-      14. Find the 0-1. H1 has one partner left.
-      15. Find the 5-5. D2 has one partner left.
-      16. Find the 2-5. H3 has one partner left.
-      17. Find the 1-2. F3 has one partner left.
-      18. Find the 0-3. G4 has one partner left.
-      19. Find the 2-4. E6 has one partner left.
-      20. Find the 1-1. F7 has one partner left.
-      21. Find the 1-5. F5 has one partner left.
-      22. Find the 1-4. C3 has one partner left.
-      23. Find the 3-5. B4 has one partner left.
-      24. Find the 4-5. C4 has one partner left.
-      25. Find the 3-4. E4 has one partner left.
-      26. Find the 0-4. D5 has one partner left.
-      27. Find the 1-3. B6 has one partner left.
-      28. Find the 4-4. C7 has one partner left.
-
-      """
-    expect run_command("--grade hard --seed 5 --hints") == CommandResult { stdout }
-  })
-}
-
-test "a hint names the square that has one partner left, though --explain names the other"
-    with scenarios {
-  with_tool(() => {
-    stdout = """
-      Puzzle 133: medium, double-four set, 6x5 rectangle
-
-      0  0  1  1  3  2
-      4  4  3  1  3  4
-      1  2  2  0  3  1
-      0  3  3  4  4  2
-      0  1  0  2  2  4
-
-      Drawn in
-      The 2-3 at E1 and F1.
-
-      Hints
-      1. Find the 0-0.
-         Rule out the 0-1 at A3 and A4. It would strand A5.
-         Rule out the 2-4 at E4 and F4. It would strand F5.
-         Rule out the 2-4 at E4 and E5. It would strand F5.
-         Rule out the 3-4 at C4 and D4. It would strand E4.
-         Rule out the 0-3 at A4 and B4. It would strand C4.
-         Then A4 has one partner left.
-      2. Find the 0-4. A1 has one partner left.
-      3. Find the 0-1. B1 has one partner left.
-      4. Find the 1-1. D1 has one partner left.
-      5. Find the 3-4. C2 has one partner left.
-      6. Find the 3-3. E2 has one partner left.
-      7. Find the 1-4. F2 has one partner left.
-      8. Find the 1-2. A3 has one partner left.
-      9. Find the 0-2. C3 has one partner left.
-      10. Find the 1-3. B4 has one partner left.
-      11. Find the 0-3. C4 has one partner left.
-      12. Find the 4-4. It fits in only one place.
-      13. Find the 2-4. F4 has one partner left.
-      14. Find the 2-2. D5 has one partner left.
-
-      """
-    expect run_command("--set 4 --grade medium --seed 133 --start 1 --hints")
-      == CommandResult { stdout }
-  })
-}
-
-test "hints drop both needless rule-outs and a needless forced domino" with scenarios {
-  with_tool(() => {
-    stdout = """
-      Puzzle 904: hard, double-five set, 7x6 rectangle
-
-      3  0  1  2  4  0  4
-      5  0  1  0  4  0  2
-      4  5  1  2  5  3  1
-      3  2  3  2  5  2  4
-      0  1  5  4  0  3  5
-      3  3  1  2  5  4  1
-
-      Hints
-      1. Find the 2-2. It fits in only one place.
-      2. Find the 3-3. It fits in only one place.
-      3. Find the 4-4. It fits in only one place.
-      4. Find the 5-5. It fits in only one place.
-      5. Find the 0-2.
-         Rule out the 0-1 at C2 and D2. It would leave no place for the 1-1.
-         Then D2 has one partner left.
-      6. Find the 3-5.
-         Rule out the 1-5 at B3 and C3. It would force the 2-5 at D6 and E6, which would strand C6.
-         Rule out the 2-3 at A4 and B4. It would force the 3-4 at F5 and F6, which would force the 2-4 at F4 and G4, which would leave no place for the 1-4.
-         Rule out the 2-3 at B4 and C4. It would force the 2-5 at D6 and E6, which would force the 1-2 at G2 and G3, which would leave no place for the 1-3.
-         Rule out the 2-4 at F4 and G4. It would leave no place for the 2-3.
-         Rule out the 3-5 at F5 and G5. It would force the 1-4 at G3 and G4, which would strand G6.
-         Rule out the 0-3 at A1 and B1. It would force the 3-5 at C4 and C5, which would force the 1-1 at C2 and C3, which would strand C1.
-         Then A1 has one partner left.
-      7. Find the 1-3.
-         Rule out the 2-3 at B4 and C4. It would force the 2-5 at D6 and E6, which would force the 1-2 at G2 and G3, which would leave no place for the 1-3.
-         Then C4 has one partner left.
-      8. Find the 1-1. It fits in only one place.
-      9. Find the 0-0. B1 has one partner left.
-      10. Find the 0-4. F1 has one partner left.
-      11. Find the 0-3. F2 has one partner left.
-      12. Find the 1-2. G2 has one partner left.
-      13. Find the 3-4.
-         Rule out the 2-3 at A4 and B4. It would force the 3-4 at F5 and F6, which would leave no place for the 1-4.
-         Then A4 has one partner left.
-      14. Find the 2-5. B3 has one partner left.
-      15. Find the 2-3. It fits in only one place.
-      16. Find the 4-5. G4 has one partner left.
-      17. Find the 0-1. A5 has one partner left.
-      18. Find the 1-5. C5 has one partner left.
-      19. Find the 2-4. D5 has one partner left.
-      20. Find the 0-5. E5 has one partner left.
-      21. Find the 1-4. F6 has one partner left.
-
-      """
-    expect run_command("--set 5 --grade hard --seed 904 --hints") == CommandResult { stdout }
   })
 }
 

@@ -1,7 +1,17 @@
 // What the tests of the whole command share.
-import server/scenarios { read_file, run_command }
+import server/scenarios { CommandResult, read_file, run_command }
+import ../main { with_tool }
 import ../model { read_square }
 import ../svg_reader { Page, between, pages_of }
+
+const printouts = embed "printouts/"
+
+// The command succeeds, and prints just what this file in printouts/ holds.
+pub fn expect_printout(arguments: Str, file: Str) {
+  (_, bytes) = printouts.first_where(((name, _)) => name == file) else panic("the file is there")
+  stdout = bytes.utf8() else panic("it's text")
+  with_tool(() => { expect run_command(arguments) == CommandResult { stdout } })
+}
 
 // Runs the command, and reads back the sheet that it saves.
 pub fn saved_pages(arguments: Str) -> List<Page> {
