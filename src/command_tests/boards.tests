@@ -4,6 +4,7 @@ import ../main { with_tool }
 import ../model
 import ../shapes { Extent }
 import ../svg_reader { group, read_borders, read_numbers }
+import ./helpers { expect_printout }
 
 fn refusal(message: Str) -> CommandResult {
   CommandResult { exit_code: 2, stderr: "dominoes: {message}\n" }
@@ -43,4 +44,8 @@ test "a frame with an off-center hole is saved with its one answer" with scenari
       == ["########", "########", "##...###", "##...###", "########", "########"]
     expect model.all_answers(printed, 5) == [read_borders(group(svg, "key"))]
   })
+}
+
+test "an off-center hole is in the same place in the numbers and the key" with scenarios {
+  expect_printout("--set 5 --size 8x6 --hole 3x2 --seed 4 --explain", "board_off_center_hole.txt")
 }

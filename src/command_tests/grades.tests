@@ -37,6 +37,13 @@ test "a grade that can't be found prints no puzzle" with scenarios {
   })
 }
 
+test "a strip has no medium puzzle, and an easier grade is suggested" with scenarios {
+  with_tool(() => {
+    result = run_command("--set 4 --size 30x1 --grade medium --seed 1")
+    expect result.exit_code == 1 and result.stdout == "" and result.stderr.contains("easier")
+  })
+}
+
 test "a set that's too small for a grade is told of one that isn't" with scenarios {
   with_tool(() => {
     expect run_command("--set 3 --frame --grade medium").stderr
@@ -78,6 +85,17 @@ test "three dominoes can take a hard double-four puzzle down to easy" with scena
 
 test "a start that lowers the grade leaves --explain as it was" with scenarios {
   expect_printout("--grade hard --seed 5 --start 14 --explain", "grade_hard_to_easy.txt")
+}
+
+test "a hard puzzle that's left easy gets hints in another order than --explain's" with scenarios {
+  expect_printout(
+    "--set 4 --grade hard --seed 0 --start 3 --hints --explain",
+    "grade_hard_to_easy_hints.txt",
+  )
+}
+
+test "a hard puzzle that's left medium gets medium hints" with scenarios {
+  expect_printout("--grade hard --seed 5 --start 3 --hints", "grade_hard_to_medium_hints.txt")
 }
 
 test "where a start lowers the grade, the sheet and the hints are the lower grade's"

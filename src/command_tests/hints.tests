@@ -51,10 +51,12 @@ test "a hint whose domino has one place left says just that" with scenarios {
 
 test "a hint names the square that has one partner left, though --explain names the other"
     with scenarios {
+  // See hint 5, where --explain names B2.
   expect_printout("--set 4 --grade medium --seed 133 --start 1 --hints", "hints_other_square.txt")
 }
 
 test "hints drop both needless rule-outs and a needless forced domino" with scenarios {
+  // See hints 13 and 15.
   expect_printout("--set 5 --grade hard --seed 904 --hints", "hints_trimmed_both_ways.txt")
 }
 

@@ -2,6 +2,7 @@
 import server/scenarios { CommandResult, read_file, run_command, write_file }
 import ../main { with_tool }
 import ../svg_reader { between, expect_readable, group, labels, pages_of }
+import ./helpers { expect_printout }
 
 test "--out saves the sheet, and says what paper it's for" with scenarios {
   with_tool(() => {
@@ -49,6 +50,13 @@ test "a sheet for 11 x 17 paper asks the browser for that paper" with scenarios 
   })
 }
 
+test "double-ten needs A3 paper, even for its key alone" with scenarios {
+  expect_printout(
+    "--set 10 --seed 1 --paper a4 --pages key -o key.svg",
+    "saving_double_ten_key.txt",
+  )
+}
+
 test "--pages and --paper change nothing else, and --out replaces a file" with scenarios {
   with_tool(() => {
     plain = run_command("--seed 5")
@@ -70,10 +78,12 @@ test "--pages and --paper change nothing else, and --out replaces a file" with s
 test "a refused board saves nothing, and a sheet that can't be saved is reported" with scenarios {
   with_tool(() => {
     expect run_command("--size 8x8 --out a.svg").exit_code == 2
+    expect run_command("--set 9 --size 15x9 --hole 5x5 --seed 1 -o a.svg").exit_code == 2
     expect read_file("a.svg") is none
 
     result = run_command("--out missing/a.svg")
     expect result.exit_code == 3 and result.stdout == ""
     expect result.stderr.contains("no such file or folder")
+    expect result.stderr.contains("missing") and read_file("missing/a.svg") is none
   })
 }
