@@ -10,6 +10,11 @@ pub fn Grid.tile_at(self, place: Place) -> Tile? {
   Tile.of(try @numbers.get(place.first), try @numbers.get(place.second))
 }
 
+// The same, for a place that's known to be on the board, as a step's places are.
+pub fn Grid.tile_on_board(self, place: Place) -> Tile {
+  @tile_at(place) else panic("a step's places are on the board")
+}
+
 // There's a number on each square of the shape, and nowhere else.
 pub spec fn Grid.fills(self, shape: Shape) -> Bool {
   every square: Square { @numbers.has(square) == shape.includes(square) }

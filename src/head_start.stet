@@ -47,7 +47,7 @@ pub fn with_start(board: Board, bare: Puzzle, count: Size) -> Puzzle {
 pub fn next_domino(made: Puzzle) -> Tile {
   claim finds(made.steps).first() is some(next) and made.grid.tile_at(next.place) == result
 
-  made.grid.tile_at(dominoes_in_order(made)[0]) else panic("a step's places are on the board")
+  made.grid.tile_on_board(dominoes_in_order(made)[0])
 }
 
 fn dominoes_in_order(made: Puzzle) -> List<Place> {

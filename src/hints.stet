@@ -207,7 +207,7 @@ fn with_any_reasons(grid: Grid, open: [Place], dead_end: DeadEnd) -> DeadEnd {
 // own reason, its being a unique pair, its upper or left square, or its other square.
 fn as_forced_now(grid: Grid, open: [Place], forced: Forced) -> Forced? {
   place = forced.place
-  tile = grid.tile_at(place) else panic("a step's places are on the board")
+  tile = grid.tile_on_board(place)
   reasons: List<Need> = [forced.need, :tile(tile), :square(place.first), :square(place.second)]
   reasons
     .first_where(need => open.all(other => other == place or not meets(grid, other, need)))

@@ -89,7 +89,7 @@ fn puzzle_page(
   borders = drawn_in.map(place => border(area, place))
   dots = corner_dots(area, grid, drawn_in)
   board = Html.join([edges(area, shape), Html.join(borders), dots, numbers(area, grid, plan)])
-  found = drawn_in.map(place => grid.tile_at(place) else panic("a step's places are on the board"))
+  found = drawn_in.map(place => grid.tile_on_board(place))
   list = checklist(grid.set, found, plan, area.y(shape.outer.rows))
   names = square_labels(plan, shape.outer)
   "{heading}{names}<g id=\"puzzle\">\n{board}</g>\n<g id=\"checklist\">\n{list}</g>\n"

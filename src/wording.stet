@@ -18,7 +18,7 @@ pub fn describe_step(grid: Grid, step: Step) -> Text {
 // A hint names its domino, and gives the reason on the same line unless rule-outs have to come
 // first. Then each of those has a line below it, and so does the reason.
 pub fn describe_hint(grid: Grid, hint: Hint) -> List<Text> {
-  tile = grid.tile_at(hint.find.place) else panic("a step's places are on the board")
+  tile = grid.tile_on_board(hint.find.place)
   lead = "Find the {tile}."
   reason = match hint.find.need {
     :square(square) => "{square_name(square)} has one partner left."
@@ -32,7 +32,7 @@ pub fn describe_hint(grid: Grid, hint: Hint) -> List<Text> {
 }
 
 pub fn describe_drawn_in(grid: Grid, place: Place) -> Text {
-  "The {name_domino(grid, place, :lettered).trim_prefix("the ")}."
+  "The {name_domino(grid, place, :lettered)}."
 }
 
 fn describe_forced(grid: Grid, forced: Forced) -> Text {
@@ -40,7 +40,7 @@ fn describe_forced(grid: Grid, forced: Forced) -> Text {
     :tile(tile) => "The {tile} fits in only one place: {count_place(forced.place)}."
     :square(square) => {
       domino = name_domino(grid, forced.place, :counted)
-      "The square at {count_square(square)} has one partner left: draw {domino}."
+      "The square at {count_square(square)} has one partner left: draw the {domino}."
     }
   }
 }
@@ -51,16 +51,17 @@ pub fn describe_dead_end(grid: Grid, dead_end: DeadEnd, naming: Naming) -> Text 
     :tile(tile) => "leave no place for the {tile}"
   }
 
-  forces = dead_end.chain.map(forced => "force {name_domino(grid, forced.place, naming)}")
+  forces = dead_end.chain.map(forced => "force the {name_domino(grid, forced.place, naming)}")
   consequences = (forces + [outcome]).join(", which would ")
-  "Rule out {name_domino(grid, dead_end.place, naming)}. It would {consequences}."
+  "Rule out the {name_domino(grid, dead_end.place, naming)}. It would {consequences}."
 }
 
+// Such as "1-2 at A1 and B1".
 fn name_domino(grid: Grid, place: Place, naming: Naming) -> Text {
-  tile = grid.tile_at(place) else panic("a step's places are on the board")
+  tile = grid.tile_on_board(place)
   match naming {
-    :counted => "the {tile} at {count_place(place)}"
-    :lettered => "the {tile} at {square_name(place.first)} and {square_name(place.second)}"
+    :counted => "{tile} at {count_place(place)}"
+    :lettered => "{tile} at {square_name(place.first)} and {square_name(place.second)}"
   }
 }
 
