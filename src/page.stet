@@ -52,7 +52,7 @@ pub fn label_height(has_labels: Bool) -> Int {
   if has_labels { column_band + band_gap } else { 0 }
 }
 
-pub fn plan(set: DominoSet, outer: Extent, paper: Paper, has_labels: Bool = false) -> Plan {
+pub fn plan(set: DominoSet, outer: Extent, paper: Paper, has_labels: Bool) -> Plan {
   claim result.board_font >= 18 and result.checklist_font >= 18
   claim fits(result, set, outer) and result.has_labels == has_labels
 

@@ -1,7 +1,7 @@
 import ./board { standard_frame, standard_rectangle }
 
 fn paper_for(set: DominoSet, paper: Paper) -> Text {
-  plan(set, standard_rectangle(set).outer, paper).paper_size(paper)
+  plan(set, standard_rectangle(set).outer, paper, has_labels: false).paper_size(paper)
 }
 
 test "sets up to double-nine fit ordinary paper, as a rectangle or a frame" {
@@ -18,7 +18,7 @@ test "larger sets get larger paper" {
 }
 
 test "the usual puzzle's numbers are over 30 points" {
-  expect plan(6, standard_rectangle(6).outer, each(Paper.all)).board_font > 30
+  expect plan(6, standard_rectangle(6).outer, each(Paper.all), has_labels: false).board_font > 30
 }
 
 test "every board finds some paper" (set: DominoSet, outer: Extent, paper: Paper) {
@@ -27,8 +27,8 @@ test "every board finds some paper" (set: DominoSet, outer: Extent, paper: Paper
 
 test "paper grows by doubling" {
   strips = [8, 20, 30, 50].map(columns => Extent { columns, rows: 1 })
-  expect strips.map(outer => plan(6, outer, :letter).paper_size(:letter))
+  expect strips.map(outer => plan(6, outer, :letter, has_labels: false).paper_size(:letter))
     == ["8.5 x 11 inch", "11 x 17 inch", "17 x 22 inch", "22 x 34 inch"]
-  expect strips[..3].map(outer => plan(6, outer, :a4).paper_size(:a4))
+  expect strips[..3].map(outer => plan(6, outer, :a4, has_labels: false).paper_size(:a4))
     == ["210 x 297 mm", "297 x 420 mm", "420 x 594 mm"]
 }

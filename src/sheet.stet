@@ -37,7 +37,7 @@ pub fn draw(
   plan: Plan,
   seed: Int,
   pages: Pages,
-  hints: [Hint] = [],
+  hints: [Hint],
 ) -> Text {
   caption = Caption(made, shape, seed)
   var drawn = List<Html>()

@@ -19,7 +19,7 @@ fn sheet_for(
   pages: Pages,
 ) -> Text {
   made = puzzle_for(set, shape, grade, seed)
-  draw(made, shape, page.plan(set, shape.outer, paper), seed, pages)
+  draw(made, shape, page.plan(set, shape.outer, paper, has_labels: false), seed, pages, hints: [])
 }
 
 type SmallSet = Int where 4 <= it <= 6
@@ -44,7 +44,14 @@ test "every set's sheet shows the puzzle that was checked, and its key" {
   set = each(1..=18)
   shape = usual_shape(set, is_frame: each(false, true))
   made = puzzle_for(set, shape, :easy, 1)
-  svg = draw(made, shape, page.plan(set, shape.outer, :letter), 1, :both)
+  svg = draw(
+    made,
+    shape,
+    page.plan(set, shape.outer, :letter, has_labels: false),
+    1,
+    :both,
+    hints: [],
+  )
   expect read_numbers(group(svg, "puzzle"), shape.outer) == numbers_of(made, shape)
   expect read_numbers(group(svg, "key"), shape.outer) == numbers_of(made, shape)
   expect read_borders(group(svg, "key")) == key_of(made)
@@ -104,9 +111,9 @@ test "two puzzles with different keys have the same page, apart from their numbe
     other_seed += 1
   }
 
-  plan = page.plan(5, shape.outer, :letter)
-  expect without_numbers(draw(one, shape, plan, 1, :puzzle))
-    == without_numbers(draw(other, shape, plan, 1, :puzzle))
+  plan = page.plan(5, shape.outer, :letter, has_labels: false)
+  expect without_numbers(draw(one, shape, plan, 1, :puzzle, hints: []))
+    == without_numbers(draw(other, shape, plan, 1, :puzzle, hints: []))
 }
 
 test "the edges, the numbers and the dots of a frame lie on one grid" {
@@ -212,13 +219,14 @@ test "on any paper, each page is what it would be alone, and the key begins wher
   set_time_limit(120s)
   (set, shape) = each((6, rectangle(8, 7)), (12, rectangle(14, 13)), (6, rectangle(56, 1)))
   made = puzzle_for(set, shape, :easy, 1)
-  plan = page.plan(set, shape.outer, each(Paper.all))
-  [front, back] = pages_of(draw(made, shape, plan, 1, :both)) else panic("it has two pages")
+  plan = page.plan(set, shape.outer, each(Paper.all), has_labels: false)
+  [front, back] =
+    pages_of(draw(made, shape, plan, 1, :both, hints: [])) else panic("it has two pages")
   expect (front.width, front.height) == (plan.width, plan.height)
   expect front.top == 0 and back.top == plan.height
 
   for (pages, within_both, id) in [(Pages.puzzle, front, "puzzle"), (Pages.key, back, "key")] {
-    [alone] = pages_of(draw(made, shape, plan, 1, pages)) else panic("it has one page")
+    [alone] = pages_of(draw(made, shape, plan, 1, pages, hints: [])) else panic("it has one page")
     expect (alone.top, alone.width, alone.height) == (0, plan.width, plan.height)
     expect labels(alone.content) == labels(within_both.content)
     expect outlines(alone.content) == outlines(within_both.content)
@@ -290,7 +298,7 @@ fn expect_labeled(printed: Page, board_id: Str, outer: Extent) {
 
 fn expect_labeled_sheet(set: DominoSet, shape: Shape, paper: Paper) {
   made = puzzle_for(set, shape, :easy, 1)
-  svg = draw(made, shape, page.plan(set, shape.outer, paper, has_labels: true), 1, :both)
+  svg = draw(made, shape, page.plan(set, shape.outer, paper, has_labels: true), 1, :both, hints: [])
   expect_readable_sheet(svg)
   expect read_numbers(group(svg, "puzzle"), shape.outer) == numbers_of(made, shape)
   expect read_borders(group(svg, "key")) == key_of(made)
@@ -450,9 +458,9 @@ fn crossed_off(svg: Str) -> List<Text> {
 // Compares a sheet with the one that has no start, line by line, so that nothing else can differ.
 fn expect_started_sheet(made: Puzzle, shape: Shape, plan: Plan, start: Size) {
   given = started(made, shape, start)
-  svg = draw(given, shape, plan, 1, :both)
+  svg = draw(given, shape, plan, 1, :both, hints: [])
   listed = plain_text.drawn_in_list(given).lines()[1..].map(line => between(line, " ", " "))
-  var bare = draw(made, shape, plan, 1, :both)
+  var bare = draw(made, shape, plan, 1, :both, hints: [])
   expect_readable_sheet(svg)
 
   // Of the words, only the caption, a lowered grade's and an easy sheet's tip change.
@@ -503,7 +511,7 @@ test "half of every set can be drawn in, and the sheet stays readable" {
   set_time_limit(120s)
   set = each(1..=18)
   shape = usual_shape(set, is_frame: each(false, true))
-  plan = page.plan(set, shape.outer, each(Paper.all))
+  plan = page.plan(set, shape.outer, each(Paper.all), has_labels: false)
   expect_started_sheet(puzzle_for(set, shape, :easy, 1), shape, plan, model.whole_set(set).size / 2)
 }
 
@@ -512,7 +520,7 @@ test "a cross misses its numbers at every size of checklist" {
   set = each(9, 10)
   half = each((if set == 9 { 24 } else { 28 })..=40)
   plan = Plan {
-    ..page.plan(set, standard_rectangle(set).outer, :letter),
+    ..page.plan(set, standard_rectangle(set).outer, :letter, has_labels: false),
     width: 1224,
     height: 1584,
     half,
