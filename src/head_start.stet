@@ -12,7 +12,7 @@ import ./tiles { Tile }
 // It's the same puzzle, with just `count` dominoes drawn in, in the order of the bare one's steps.
 pub spec fn is_started_from(bare: Puzzle, count: Size, started: Puzzle) -> Bool {
   identical(started.grid, bare.grid)
-    and started.made_as == bare.made_as
+    and started.bare_grade == bare.bare_grade
     and started.drawn_in.size == count
     and started.drawn_in == finds(bare.steps).map(find => find.place).first_items(count)
 }
@@ -44,14 +44,14 @@ pub fn with_start(board: Board, bare: Puzzle, count: Size) -> Puzzle {
 }
 
 // The domino that the steps draw first. It doesn't say where that lies.
-pub fn next_domino(made: Puzzle) -> Tile {
-  claim finds(made.steps).first() is some(next) and made.grid.tile_at(next.place) == result
+pub fn next_domino(puzzle: Puzzle) -> Tile {
+  claim finds(puzzle.steps).first() is some(next) and puzzle.grid.tile_at(next.place) == result
 
-  made.grid.tile_on_board(dominoes_in_order(made)[0])
+  puzzle.grid.tile_on_board(dominoes_in_order(puzzle)[0])
 }
 
-fn dominoes_in_order(made: Puzzle) -> List<Place> {
-  claim result == finds(made.steps).map(find => find.place)
+fn dominoes_in_order(puzzle: Puzzle) -> List<Place> {
+  claim result == finds(puzzle.steps).map(find => find.place)
 
-  made.steps.filter_map(step => if step is :lay(find) { some(find.place) } else { none })
+  puzzle.steps.filter_map(step => if step is :lay(find) { some(find.place) } else { none })
 }

@@ -52,28 +52,28 @@ pub spec fn are_direct(grid: Grid, drawn_in: [Place], hints: [Hint]) -> Bool {
   }
 }
 
-pub spec fn are_hints_for(made: Puzzle, hints: [Hint]) -> Bool {
-  are_in_order(hints, finds(made.steps))
-    and are_direct(made.grid, made.drawn_in, hints)
+pub spec fn are_hints_for(puzzle: Puzzle, hints: [Hint]) -> Bool {
+  are_in_order(hints, finds(puzzle.steps))
+    and are_direct(puzzle.grid, puzzle.drawn_in, hints)
     and every hint in hints {
-      agrees_with(hint, made.key) and is_within_grade(hint.rule_outs, made.grade)
+      agrees_with(hint, puzzle.key) and is_within_grade(hint.rule_outs, puzzle.grade)
     }
 }
 
-pub fn hints_for(made: Puzzle) -> List<Hint> {
-  claim are_hints_for(made, result)
+pub fn hints_for(puzzle: Puzzle) -> List<Hint> {
+  claim are_hints_for(puzzle, result)
 
   var hints = List<Hint>(), ruled_out = List<DeadEnd>()
 
   // Only the dominoes that are drawn close places here. What was ruled out stays open.
-  var drawn = made.drawn_in, open = open_places(made.grid, made.drawn_in)
-  for step in made.steps {
-    invariant drawn == made.drawn_in + hints.map(hint => hint.find.place)
-    invariant every place in open { is_open(made.grid, drawn, place) }
-    invariant are_direct(made.grid, made.drawn_in, hints)
-    invariant is_within(made.key, open) and is_within_grade(ruled_out, made.grade)
+  var drawn = puzzle.drawn_in, open = open_places(puzzle.grid, puzzle.drawn_in)
+  for step in puzzle.steps {
+    invariant drawn == puzzle.drawn_in + hints.map(hint => hint.find.place)
+    invariant every place in open { is_open(puzzle.grid, drawn, place) }
+    invariant are_direct(puzzle.grid, puzzle.drawn_in, hints)
+    invariant is_within(puzzle.key, open) and is_within_grade(ruled_out, puzzle.grade)
     invariant every hint in hints {
-      agrees_with(hint, made.key) and is_within_grade(hint.rule_outs, made.grade)
+      agrees_with(hint, puzzle.key) and is_within_grade(hint.rule_outs, puzzle.grade)
     }
 
     match step {
@@ -82,11 +82,11 @@ pub fn hints_for(made: Puzzle) -> List<Hint> {
         candidates = ruled_out
           .filter(dead_end => open.has(dead_end.place))
           .map(dead_end => reworded(open, drawn, dead_end))
-        hint = plainest_hint(made.grid, open, candidates, find)
-        if not holds(made.grid, open, hint) { panic("the puzzle's steps lead to each domino") }
+        hint = plainest_hint(puzzle.grid, open, candidates, find)
+        if not holds(puzzle.grid, open, hint) { panic("the puzzle's steps lead to each domino") }
         hints.push(hint)
         drawn.push(find.place)
-        open = after_laying(made.grid, open, find.place)
+        open = after_laying(puzzle.grid, open, find.place)
       }
     }
   }

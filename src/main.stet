@@ -57,11 +57,11 @@ spec fn is_shape_asked_for(options: Options, shape: Shape) -> Bool {
   shape.outer == outer and shape.hole == options.hole
 }
 
-spec fn is_puzzle_asked_for(options: Options, shape: Shape, made: Puzzle) -> Bool {
+spec fn is_puzzle_asked_for(options: Options, shape: Shape, started: Puzzle) -> Bool {
   is_shape_asked_for(options, shape)
-    and made.grid.fills(shape)
-    and made.grid.set == options.set
-    and made.made_as == options.grade
+    and started.grid.fills(shape)
+    and started.grid.set == options.set
+    and started.bare_grade == options.grade
 }
 
 fn choose_shape(options: Options) -> Shape {
@@ -83,38 +83,38 @@ fn advice(options: Options) -> Text {
 fn run(options: Options) {
   // The numbers that are printed or drawn are those of the set, board and grade that were asked
   // for.
-  claim before plain_text.numbers(made, outer) {
+  claim before plain_text.numbers(started, outer) {
     any choose_shape(_) returned shape {
-      outer == shape.outer and is_puzzle_asked_for(options, shape, made)
+      outer == shape.outer and is_puzzle_asked_for(options, shape, started)
     }
   }
 
-  claim before sheet.draw(made, shape, plan, _, _, _) {
-    is_puzzle_asked_for(options, shape, made) and page.fits(plan, options.set, shape.outer)
+  claim before sheet.draw(started, shape, plan, _, _, _) {
+    is_puzzle_asked_for(options, shape, started) and page.fits(plan, options.set, shape.outer)
   }
 
   // The hints are that puzzle's, and a sheet has hints and labels just if they were asked for.
-  claim before plain_text.hint_list(made, given) { are_hints_for(made, given) }
-  claim before sheet.draw(made, _, plan, _, _, given) {
+  claim before plain_text.hint_list(started, given) { are_hints_for(started, given) }
+  claim before sheet.draw(started, _, plan, _, _, given) {
     plan.has_labels == options.hints
-      and if options.hints { are_hints_for(made, given) } else { given.is_empty() }
+      and if options.hints { are_hints_for(started, given) } else { given.is_empty() }
   }
 
   // Whatever gives a grade, a start or a hint is of the puzzle with the start that was asked for.
-  claim before plain_text.heading(made, _, _) {
-    any maker.make(_, _, _) returned some(bare) { is_started_from(bare, options.start, made) }
+  claim before plain_text.heading(started, _, _) {
+    any maker.make(_, _, _) returned some(bare) { is_started_from(bare, options.start, started) }
   }
 
-  claim before plain_text.drawn_in_list(made) {
-    any maker.make(_, _, _) returned some(bare) { is_started_from(bare, options.start, made) }
+  claim before plain_text.drawn_in_list(started) {
+    any maker.make(_, _, _) returned some(bare) { is_started_from(bare, options.start, started) }
   }
 
-  claim before plain_text.hint_list(made, _) {
-    any maker.make(_, _, _) returned some(bare) { is_started_from(bare, options.start, made) }
+  claim before plain_text.hint_list(started, _) {
+    any maker.make(_, _, _) returned some(bare) { is_started_from(bare, options.start, started) }
   }
 
-  claim before sheet.draw(made, _, _, _, _, _) {
-    any maker.make(_, _, _) returned some(bare) { is_started_from(bare, options.start, made) }
+  claim before sheet.draw(started, _, _, _, _, _) {
+    any maker.make(_, _, _) returned some(bare) { is_started_from(bare, options.start, started) }
   }
 
   // --explain begins from the bare numbers, whatever the start.
@@ -131,21 +131,21 @@ fn run(options: Options) {
   bare = maker.make(empty, options.grade, seed)
     else fail Failure.gave_up("found no {options.grade} puzzle for the {shape}. {advice(options)}")
 
-  made = with_start(empty, bare, options.start)
-  hints: List<Hint> = if options.hints { hints_for(made) } else { [] }
+  started = with_start(empty, bare, options.start)
+  hints: List<Hint> = if options.hints { hints_for(started) } else { [] }
   var paragraphs: List<Text> = [
-    plain_text.heading(made, shape, seed),
-    plain_text.numbers(made, shape.outer),
+    plain_text.heading(started, shape, seed),
+    plain_text.numbers(started, shape.outer),
   ]
-  if options.start > 0 { paragraphs.push(plain_text.drawn_in_list(made)) }
-  if options.hints { paragraphs.push(plain_text.hint_list(made, hints)) }
+  if options.start > 0 { paragraphs.push(plain_text.drawn_in_list(started)) }
+  if options.hints { paragraphs.push(plain_text.hint_list(started, hints)) }
   if options.explain {
     paragraphs += [plain_text.key(bare, shape.outer), plain_text.steps(bare)]
   }
 
   if options.out is some(file) {
     plan = page.plan(options.set, shape.outer, options.paper, has_labels: options.hints)
-    svg = sheet.draw(made, shape, plan, seed, options.pages, hints)
+    svg = sheet.draw(started, shape, plan, seed, options.pages, hints)
     io.save(file.path(), svg) catch e { fail Failure.not_saved("{e}") }
     paragraphs.push("Saved {file.text()}, for {plan.paper_size(options.paper)} paper.")
   }

@@ -21,9 +21,9 @@ pub const smallest_set_for_every_grade = 4
 
 // Returns none if the search gives up.
 pub fn make(board: Board, grade: Grade, seed: Int) -> Puzzle? {
-  claim if result is some(made) { made.grade == grade and made.grid.set == board.set }
-  claim if result is some(made) { made.made_as == grade and made.drawn_in.is_empty() }
-  claim if result is some(made) { made.grid.fills(board.shape) }
+  claim if result is some(bare) { bare.grade == grade and bare.grid.set == board.set }
+  claim if result is some(bare) { bare.bare_grade == grade and bare.drawn_in.is_empty() }
+  claim if result is some(bare) { bare.grid.fills(board.shape) }
 
   var rng = random.new(seed)
   for _ in 0..max_squares_shuffled / board.squares.size {
@@ -32,13 +32,13 @@ pub fn make(board: Board, grade: Grade, seed: Int) -> Puzzle? {
 
     grid = laid.grid(board)
     impasse = find_impasse(grid, attempt.steps, grade)
-    made = Puzzle.check(grid, remove_detours(grid, attempt.steps), impasse)
+    bare = Puzzle.check(grid, remove_detours(grid, attempt.steps), impasse)
       else panic("the solver's steps lead to an answer, and easier ones don't")
-    if made.grade != grade {
+    if bare.grade != grade {
       panic("no easier step could stand in for the solver's hardest")
     }
 
-    return made
+    return bare
   }
 
   none

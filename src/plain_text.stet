@@ -6,7 +6,7 @@ import ./tiles { set_name }
 import ./wording { describe_drawn_in, describe_hint, describe_step }
 
 pub fn heading(puzzle: Puzzle, shape: Shape, seed: Int) -> Text {
-  made_as = if puzzle.made_as == puzzle.grade { "" } else { " (made as {puzzle.made_as})" }
+  made_as = if puzzle.lowered_from() is some(grade) { " (made as {grade})" } else { "" }
   "Puzzle {seed}: {puzzle.grade}{made_as}, {set_name(puzzle.grid.set)} set, {shape}\n"
 }
 

@@ -5,6 +5,7 @@ import ./impasse { is_impasse }
 import ./reasoning { Step, are_rivals, draws_within, is_within, places_left }
 import ./shapes { Place }
 
+// A puzzle is bare when it's made, and started once `with_start` has drawn in any first dominoes.
 // Its steps and its grade are those of the numbers with `drawn_in` on the board.
 pub type Puzzle {
   pub readonly grid: Grid,
@@ -12,7 +13,7 @@ pub type Puzzle {
   pub readonly drawn_in: List<Place>,
   pub readonly steps: List<Step>,
   pub readonly grade: Grade,
-  pub readonly made_as: Grade,  // The grade of the bare numbers.
+  pub readonly bare_grade: Grade,
 }
   // The key covers the board, and has each domino of the set exactly once.
   claim is_answer(@grid, @key)
@@ -41,6 +42,11 @@ pub type Puzzle {
     }
   }
 
+// Returns the bare puzzle's grade, if the start has lowered it.
+pub fn Puzzle.lowered_from(self) -> Grade? {
+  if @grade == @bare_grade { none } else { @bare_grade }
+}
+
 // Returns none unless the steps lead from the bare numbers to an answer, and some grade allows
 // them. Unless that's easy, `impasse` has to show where the grade below it gets stuck.
 pub fn Puzzle.check(take grid: Grid, take steps: List<Step>, impasse: [Place] = []) -> Puzzle? {
@@ -48,20 +54,22 @@ pub fn Puzzle.check(take grid: Grid, take steps: List<Step>, impasse: [Place] = 
     identical(puzzle.grid, old grid)
       and puzzle.steps == old steps
       and puzzle.drawn_in.is_empty()
-      and puzzle.made_as == puzzle.grade
+      and puzzle.bare_grade == puzzle.grade
   }
 
   key = try places_left(grid, steps)
   if not grid.is_solved_by(key) { return none }
   grade = try grade_of(steps)
   if not needs_grade(grid, key, grade, impasse) { return none }
-  Puzzle { grid, key, drawn_in: [], steps, grade, made_as: grade }
+  Puzzle { grid, key, drawn_in: [], steps, grade, bare_grade: grade }
 }
 
 // Checks the same of steps and an impasse that begin with some of the key's dominoes drawn in.
 pub fn Puzzle.check_start(self, drawn_in: [Place], steps: [Step], impasse: [Place]) -> Puzzle? {
   claim if result is some(started) {
-    identical(started.grid, @grid) and started.drawn_in == drawn_in and started.made_as == @made_as
+    identical(started.grid, @grid)
+      and started.drawn_in == drawn_in
+      and started.bare_grade == @bare_grade
   }
 
   if not drawn_in.all(place => @key.has(place)) { return none }

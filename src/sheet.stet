@@ -24,29 +24,32 @@ const digit_width = 10  // A period and a space together are as wide.
 // Every page has both lines, so that a loose one can be matched to its puzzle, or made again.
 type Caption { name: Text, details: Text }
 
-fn Caption.new(made: Puzzle, shape: Shape, seed: Int) -> Caption {
+fn Caption.new(puzzle: Puzzle, shape: Shape, seed: Int) -> Caption {
   var details = "{shape}"
-  if not made.drawn_in.is_empty() { details.add(" · start {made.drawn_in.size}") }
-  if made.made_as != made.grade { details.add(" · made as {made.made_as}") }
-  Caption { name: "{made.grade.title} · {set_name(made.grid.set)} set · puzzle {seed}", details }
+  if not puzzle.drawn_in.is_empty() { details.add(" · start {puzzle.drawn_in.size}") }
+  if puzzle.lowered_from() is some(grade) { details.add(" · made as {grade}") }
+  Caption {
+    name: "{puzzle.grade.title} · {set_name(puzzle.grid.set)} set · puzzle {seed}",
+    details,
+  }
 }
 
 pub fn draw(
-  made: Puzzle,
+  puzzle: Puzzle,
   shape: Shape,
   plan: Plan,
   seed: Int,
   pages: Pages,
   hints: [Hint],
 ) -> Text {
-  caption = Caption(made, shape, seed)
+  caption = Caption(puzzle, shape, seed)
   var drawn = List<Html>()
   if pages is :both | :puzzle {
-    drawn.push(puzzle_page(made.grid, made.drawn_in, shape, plan, caption, tip(made)))
+    drawn.push(puzzle_page(puzzle.grid, puzzle.drawn_in, shape, plan, caption, tip(puzzle)))
   }
 
-  if pages is :both | :hints { drawn += hint_pages(made.grid, hints, plan, caption) }
-  if pages is :both | :key { drawn.push(key_page(made, shape.outer, plan, caption)) }
+  if pages is :both | :hints { drawn += hint_pages(puzzle.grid, hints, plan, caption) }
+  if pages is :both | :key { drawn.push(key_page(puzzle, shape.outer, plan, caption)) }
 
   var stacked = List<Html>()
   for at, content in drawn {
@@ -135,21 +138,21 @@ fn hint_line(placed: PlacedLine) -> Html {
 }
 
 // The key has the same size and position as the puzzle, to make them easy to compare.
-fn key_page(made: Puzzle, outer: Extent, plan: Plan, caption: Caption) -> Html {
+fn key_page(puzzle: Puzzle, outer: Extent, plan: Plan, caption: Caption) -> Html {
   heading = header(plan, "Answer Key", caption, [
     "This is the only way to draw the borders.",
-    reasoning_needed(made.grade),
+    reasoning_needed(puzzle.grade),
   ])
   area = board_area(plan, outer)
-  borders = made.key.map(place => border(area, place))
+  borders = puzzle.key.map(place => border(area, place))
   names = square_labels(plan, outer)
-  "{heading}{names}<g id=\"key\">\n{borders}{numbers(area, made.grid, plan)}</g>\n"
+  "{heading}{names}<g id=\"key\">\n{borders}{numbers(area, puzzle.grid, plan)}</g>\n"
 }
 
-fn tip(made: Puzzle) -> Text {
-  match made.grade {
-    :easy if not made.drawn_in.is_empty() => "Look for the {next_domino(made)} next."
-    :easy => "Start with the {unique_pair(made.grid)}. It fits in only one place."
+fn tip(puzzle: Puzzle) -> Text {
+  match puzzle.grade {
+    :easy if not puzzle.drawn_in.is_empty() => "Look for the {next_domino(puzzle)} next."
+    :easy => "Start with the {unique_pair(puzzle.grid)}. It fits in only one place."
     :medium => "Tip: leave each number a partner and each domino a place."
     :hard => "Tip: picture a domino, and follow what it would force."
   }
