@@ -59,8 +59,7 @@ pub fn Puzzle.check(take grid: Grid, take steps: List<Step>, impasse: [Place] = 
 
   key = try places_left(grid, steps)
   if not grid.is_solved_by(key) { return none }
-  grade = try grade_of(steps)
-  if not needs_grade(grid, key, grade, impasse) { return none }
+  grade = try honest_grade(grid, key, [], steps, impasse)
   Puzzle { grid, key, drawn_in: [], steps, grade, bare_grade: grade }
 }
 
@@ -74,15 +73,24 @@ pub fn Puzzle.check_start(self, drawn_in: [Place], steps: [Step], impasse: [Plac
 
   if not drawn_in.all(place => @key.has(place)) { return none }
   if places_left(@grid, steps, drawn_in) != @key { return none }
-  if impasse.any(place => drawn_in.any(laid => are_rivals(@grid, laid, place))) { return none }
-  grade = try grade_of(steps)
-  if not needs_grade(@grid, @key, grade, impasse) { return none }
+  grade = try honest_grade(@grid, @key, drawn_in, steps, impasse)
   Puzzle { ..self, drawn_in, steps, grade }
 }
 
-// Whether there's no easier grade, or the one below is stuck at `impasse` with a wrong place open.
-fn needs_grade(grid: Grid, key: [Place], grade: Grade, impasse: [Place]) -> Bool {
-  if grade == :easy { return true }
-  impasse.any(place => not key.has(place))
-    and is_impasse(grid, impasse, looks_ahead: grade == :hard)
+// Returns the steps' grade, if no easier one would do. Above easy, the grade below has to be stuck
+// at `impasse`, whose places are open with `drawn_in` on the board and include a wrong one.
+fn honest_grade(
+  grid: Grid,
+  key: [Place],
+  drawn_in: [Place],
+  steps: [Step],
+  impasse: [Place],
+) -> Grade? {
+  grade = try grade_of(steps)
+  if grade == :easy { return grade }
+
+  if impasse.any(place => drawn_in.any(laid => are_rivals(grid, laid, place))) { return none }
+  if impasse.all(place => key.has(place)) { return none }
+  if not is_impasse(grid, impasse, looks_ahead: grade == :hard) { return none }
+  grade
 }
