@@ -2,9 +2,8 @@
 import ./board { Board }
 import ./detours { remove_detours }
 import ./grade { Grade }
-import ./hints { finds }
 import ./puzzle { Puzzle }
-import ./reasoning { places_left }
+import ./reasoning { drawn_by, places_left }
 import ./shapes { Place }
 import ./solver
 import ./tiles { Tile }
@@ -14,7 +13,7 @@ pub spec fn is_started_from(bare: Puzzle, count: Size, started: Puzzle) -> Bool 
   identical(started.grid, bare.grid)
     and started.bare_grade == bare.bare_grade
     and started.drawn_in.size == count
-    and started.drawn_in == finds(bare.steps).map(find => find.place).first_items(count)
+    and started.drawn_in == drawn_by(bare.steps).map(forced => forced.place).first_items(count)
 }
 
 // Draws in the first dominoes, and grades what's left. If an easier grade can finish that, the
@@ -27,7 +26,7 @@ pub fn with_start(board: Board, bare: Puzzle, count: Size) -> Puzzle {
 
   drawn_in = dominoes_in_order(bare)[..count]
   numbers = board.squares.map(square => bare.grid.numbers.get(square) else panic("it's its board"))
-  var steps = bare.steps.filter(step => not (step is :lay(find) and drawn_in.has(find.place)))
+  var steps = bare.steps.filter(step => not (step is :lay(forced) and drawn_in.has(forced.place)))
   var impasse = List<Place>()
   for easier in Grade.all.filter(grade => grade.lookahead < bare.grade.lookahead) {
     attempt = solver.solve(board, numbers, easier, drawn_in)
@@ -45,13 +44,13 @@ pub fn with_start(board: Board, bare: Puzzle, count: Size) -> Puzzle {
 
 // The domino that the steps draw first. It doesn't say where that lies.
 pub fn next_domino(puzzle: Puzzle) -> Tile {
-  claim finds(puzzle.steps).first() is some(next) and puzzle.grid.tile_at(next.place) == result
+  claim drawn_by(puzzle.steps).first() is some(next) and puzzle.grid.tile_at(next.place) == result
 
   puzzle.grid.tile_on_board(dominoes_in_order(puzzle)[0])
 }
 
 fn dominoes_in_order(puzzle: Puzzle) -> List<Place> {
-  claim result == finds(puzzle.steps).map(find => find.place)
+  claim result == drawn_by(puzzle.steps).map(forced => forced.place)
 
-  puzzle.steps.filter_map(step => if step is :lay(find) { some(find.place) } else { none })
+  puzzle.steps.filter_map(step => if step is :lay(forced) { some(forced.place) } else { none })
 }

@@ -4,22 +4,17 @@ import ./grade { Grade, allows }
 import ./grid { Grid, is_answer }
 import ./puzzle { Puzzle }
 import ./reasoning {
-  DeadEnd, Forced, Need, Step, after_forced, after_laying, is_dead_end, is_open, is_within, meets,
-  open_places,
+  DeadEnd, Forced, Need, Step, after_forced, after_laying, drawn_by, is_dead_end, is_open,
+  is_within, meets, open_places,
 }
 import ./shapes { Place }
 
 // Once these places are ruled out, in this order, the domino is forced.
-pub data Hint { rule_outs: List<DeadEnd>, find: Forced }
-
-// The dominoes that the steps draw, each with its reason.
-pub spec fn finds(steps: [Step]) -> [Forced] {
-  steps.filter_map(step => if step is :lay(find) { some(find) } else { none })
-}
+pub data Hint { rule_outs: List<DeadEnd>, forced: Forced }
 
 // The hint finds a domino of the key, and rules none out.
 pub spec fn agrees_with(hint: Hint, key: [Place]) -> Bool {
-  key.has(hint.find.place) and every dead_end in hint.rule_outs { not key.has(dead_end.place) }
+  key.has(hint.forced.place) and every dead_end in hint.rule_outs { not key.has(dead_end.place) }
 }
 
 pub spec fn is_within_grade(rule_outs: [DeadEnd], grade: Grade) -> Bool {
@@ -27,12 +22,12 @@ pub spec fn is_within_grade(rule_outs: [DeadEnd], grade: Grade) -> Bool {
 }
 
 // The hint finds this domino. Only one with no rule-out may give another reason.
-pub spec fn leads_to(hint: Hint, find: Forced) -> Bool {
-  hint.find == find or (hint.rule_outs.is_empty() and hint.find.place == find.place)
+pub spec fn leads_to(hint: Hint, forced: Forced) -> Bool {
+  hint.forced == forced or (hint.rule_outs.is_empty() and hint.forced.place == forced.place)
 }
 
-pub spec fn are_in_order(hints: [Hint], found: [Forced]) -> Bool {
-  hints.size == found.size and every at, hint in hints { leads_to(hint, found[at]) }
+pub spec fn are_in_order(hints: [Hint], drawn: [Forced]) -> Bool {
+  hints.size == drawn.size and every at, hint in hints { leads_to(hint, drawn[at]) }
 }
 
 // With just these dominoes drawn, this place is the last for one of its squares or for its domino.
@@ -47,13 +42,13 @@ pub spec fn is_forced(grid: Grid, drawn: [Place], place: Place) -> Bool {
 // No hint rules anything out if the start and the earlier hints' dominoes already force its own.
 pub spec fn are_direct(grid: Grid, drawn_in: [Place], hints: [Hint]) -> Bool {
   every at, hint in hints {
-    drawn = drawn_in + hints[..at].map(earlier => earlier.find.place)
-    hint.rule_outs.is_empty() or not is_forced(grid, drawn, hint.find.place)
+    drawn = drawn_in + hints[..at].map(earlier => earlier.forced.place)
+    hint.rule_outs.is_empty() or not is_forced(grid, drawn, hint.forced.place)
   }
 }
 
 pub spec fn are_hints_for(puzzle: Puzzle, hints: [Hint]) -> Bool {
-  are_in_order(hints, finds(puzzle.steps))
+  are_in_order(hints, drawn_by(puzzle.steps))
     and are_direct(puzzle.grid, puzzle.drawn_in, hints)
     and every hint in hints {
       agrees_with(hint, puzzle.key) and is_within_grade(hint.rule_outs, puzzle.grade)
@@ -68,7 +63,7 @@ pub fn hints_for(puzzle: Puzzle) -> List<Hint> {
   // Only the dominoes that are drawn close places here. What was ruled out stays open.
   var drawn = puzzle.drawn_in, open = open_places(puzzle.grid, puzzle.drawn_in)
   for step in puzzle.steps {
-    invariant drawn == puzzle.drawn_in + hints.map(hint => hint.find.place)
+    invariant drawn == puzzle.drawn_in + hints.map(hint => hint.forced.place)
     invariant every place in open { is_open(puzzle.grid, drawn, place) }
     invariant are_direct(puzzle.grid, puzzle.drawn_in, hints)
     invariant is_within(puzzle.key, open) and is_within_grade(ruled_out, puzzle.grade)
@@ -78,15 +73,15 @@ pub fn hints_for(puzzle: Puzzle) -> List<Hint> {
 
     match step {
       :rule_out(dead_end) => ruled_out.push(dead_end)
-      :lay(find) => {
+      :lay(forced) => {
         candidates = ruled_out
           .filter(dead_end => open.has(dead_end.place))
           .map(dead_end => reworded(open, drawn, dead_end))
-        hint = plainest_hint(puzzle.grid, open, candidates, find)
+        hint = plainest_hint(puzzle.grid, open, candidates, forced)
         if not holds(puzzle.grid, open, hint) { panic("the puzzle's steps lead to each domino") }
         hints.push(hint)
-        drawn.push(find.place)
-        open = after_laying(puzzle.grid, open, find.place)
+        drawn.push(forced.place)
+        open = after_laying(puzzle.grid, open, forced.place)
       }
     }
   }
@@ -112,11 +107,11 @@ fn reworded(open: [Place], drawn: [Place], dead_end: DeadEnd) -> DeadEnd {
   DeadEnd { ..dead_end, chain, stranded }
 }
 
-fn plainest_hint(grid: Grid, open: [Place], candidates: [DeadEnd], find: Forced) -> Hint {
-  claim leads_to(result, find)
+fn plainest_hint(grid: Grid, open: [Place], candidates: [DeadEnd], forced: Forced) -> Hint {
+  claim leads_to(result, forced)
   claim every need: Need {
-    if meets(grid, find.place, need)
-        and open.all(other => other == find.place or not meets(grid, other, need)) {
+    if meets(grid, forced.place, need)
+        and open.all(other => other == forced.place or not meets(grid, other, need)) {
       result.rule_outs.is_empty()
     }
   }
@@ -125,18 +120,20 @@ fn plainest_hint(grid: Grid, open: [Place], candidates: [DeadEnd], find: Forced)
     if is_within_grade(candidates, grade) { is_within_grade(result.rule_outs, grade) }
   }
 
-  if as_forced_now(grid, open, find) is some(plain) { return Hint { rule_outs: [], find: plain } }
+  if as_forced_now(grid, open, forced) is some(plain) {
+    return Hint { rule_outs: [], forced: plain }
+  }
 
   // Which dominoes a sentence can do without depends on the rule-outs before it, so those are
   // chosen first. Then some may have to go, if they only served to force a domino that's been left
   // out.
   var left = copy open, rule_outs = List<DeadEnd>()
-  for dead_end in shortest_hint(grid, open, candidates, find).rule_outs {
+  for dead_end in shortest_hint(grid, open, candidates, forced).rule_outs {
     rule_outs.push(without_idle_dominoes(grid, left, dead_end))
     left.retain(place => place != dead_end.place)
   }
 
-  shortest_hint(grid, open, rule_outs, find)
+  shortest_hint(grid, open, rule_outs, forced)
 }
 
 // Leaves out each forced domino that the sentence is true without. It works backward, so if either
@@ -155,10 +152,10 @@ fn without_idle_dominoes(grid: Grid, open: [Place], dead_end: DeadEnd) -> DeadEn
 
 // Keeps just the candidates that the hint can't do without. It works backward, so one that only
 // helped a needless one goes too.
-fn shortest_hint(grid: Grid, open: [Place], candidates: [DeadEnd], find: Forced) -> Hint {
-  claim result.find == find and every dead_end in result.rule_outs { candidates.has(dead_end) }
+fn shortest_hint(grid: Grid, open: [Place], candidates: [DeadEnd], forced: Forced) -> Hint {
+  claim result.forced == forced and every dead_end in result.rule_outs { candidates.has(dead_end) }
 
-  var hint = Hint { rule_outs: [], find }
+  var hint = Hint { rule_outs: [], forced }
   for at, candidate in reverse candidates {
     left = open.filter(place => not candidates[..at].any(earlier => earlier.place == place))
     if not holds(grid, left, hint) { hint.rule_outs.insert(0, candidate) }
@@ -186,7 +183,7 @@ fn holds(grid: Grid, open: [Place], hint: Hint) -> Bool {
     left.retain(place => place != dead_end.place)
   }
 
-  after_forced(grid, left, hint.find) is not none
+  after_forced(grid, left, hint.forced) is not none
 }
 
 // "It would force the 2-3" doesn't say why, so it's true if either square or the domino itself has

@@ -16,6 +16,11 @@ pub data DeadEnd { place: Place, chain: List<Forced>, stranded: Need }
 
 pub type Step = lay(Forced) | rule_out(DeadEnd)
 
+// The dominoes that the steps draw, each with its reason.
+pub spec fn drawn_by(steps: [Step]) -> [Forced] {
+  steps.filter_map(step => if step is :lay(forced) { some(forced) } else { none })
+}
+
 pub fn is_real(grid: Grid, need: Need) -> Bool {
   match need {
     :square(square) => grid.numbers.has(square)

@@ -18,9 +18,9 @@ pub fn describe_step(grid: Grid, step: Step) -> Text {
 // A hint names its domino, and gives the reason on the same line unless rule-outs have to come
 // first. Then each of those has a line below it, and so does the reason.
 pub fn describe_hint(grid: Grid, hint: Hint) -> List<Text> {
-  tile = grid.tile_on_board(hint.find.place)
+  tile = grid.tile_on_board(hint.forced.place)
   lead = "Find the {tile}."
-  reason = match hint.find.need {
+  reason = match hint.forced.need {
     :square(square) => "{square_name(square)} has one partner left."
     :tile(_) if hint.rule_outs.is_empty() => "It fits in only one place."
     :tile(_) => "the {tile} fits in only one place."
