@@ -74,10 +74,11 @@ pub fn hints_for(puzzle: Puzzle) -> List<Hint> {
     match step {
       :rule_out(dead_end) => ruled_out.push(dead_end)
       :lay(forced) => {
-        candidates = ruled_out
-          .filter(dead_end => open.has(dead_end.place))
-          .map(dead_end => reworded(open, drawn, dead_end))
-        hint = plainest_hint(puzzle.grid, open, candidates, forced)
+        hint = direct_hint(puzzle.grid, open, forced) else Hint {
+          rule_outs: rule_outs_for(puzzle.grid, open, drawn, ruled_out, forced),
+          forced,
+        }
+
         if not holds(puzzle.grid, open, hint) { panic("the puzzle's steps lead to each domino") }
         hints.push(hint)
         drawn.push(forced.place)
@@ -89,9 +90,46 @@ pub fn hints_for(puzzle: Puzzle) -> List<Hint> {
   hints
 }
 
+// Returns a hint with no rule-out, if the domino is already forced for any reason.
+fn direct_hint(grid: Grid, open: [Place], forced: Forced) -> Hint? {
+  claim if result is some(hint) { hint.rule_outs.is_empty() and leads_to(hint, forced) }
+  claim every need: Need {
+    if meets(grid, forced.place, need)
+        and open.all(other => other == forced.place or not meets(grid, other, need)) {
+      result is not none
+    }
+  }
+
+  Hint { rule_outs: [], forced: try as_forced_now(grid, open, forced) }
+}
+
+// Trims all that the steps have ruled out so far down to what this domino's hint needs.
+fn rule_outs_for(
+  grid: Grid,
+  open: [Place],
+  drawn: [Place],
+  ruled_out: [DeadEnd],
+  forced: Forced,
+) -> List<DeadEnd> {
+  claim every grade: Grade {
+    if is_within_grade(ruled_out, grade) { is_within_grade(result, grade) }
+  }
+
+  current = ruled_out
+    .filter(dead_end => open.has(dead_end.place))
+    .map(dead_end => bring_chain_up_to_date(open, drawn, dead_end))
+
+  // What a chain can do without depends on the rule-outs before it, so those are chosen first.
+  needed = drop_needless_rule_outs(grid, open, current, forced)
+  shortened = shorten_chains(grid, open, needed)
+
+  // A rule-out may only have served to force a domino that's now gone from its chain.
+  drop_needless_rule_outs(grid, open, shortened, forced)
+}
+
 // Allows for the dominoes that were drawn after the dead end was found. One that's drawn can't be
 // forced any more. If one has lost its place, the need that would have forced it has none left.
-fn reworded(open: [Place], drawn: [Place], dead_end: DeadEnd) -> DeadEnd {
+fn bring_chain_up_to_date(open: [Place], drawn: [Place], dead_end: DeadEnd) -> DeadEnd {
   claim result.chain.size <= dead_end.chain.size
 
   var chain = List<Forced>(), stranded = dead_end.stranded
@@ -107,38 +145,43 @@ fn reworded(open: [Place], drawn: [Place], dead_end: DeadEnd) -> DeadEnd {
   DeadEnd { ..dead_end, chain, stranded }
 }
 
-fn plainest_hint(grid: Grid, open: [Place], candidates: [DeadEnd], forced: Forced) -> Hint {
-  claim leads_to(result, forced)
-  claim every need: Need {
-    if meets(grid, forced.place, need)
-        and open.all(other => other == forced.place or not meets(grid, other, need)) {
-      result.rule_outs.is_empty()
-    }
+// Keeps just the rule-outs that the domino's hint can't do without. It works backward, so one that
+// only helped a needless one goes too.
+fn drop_needless_rule_outs(
+  grid: Grid,
+  open: [Place],
+  rule_outs: [DeadEnd],
+  forced: Forced,
+) -> List<DeadEnd> {
+  claim every dead_end in result { rule_outs.has(dead_end) }
+
+  var hint = Hint { rule_outs: [], forced }
+  for at, dead_end in reverse rule_outs {
+    left = open.filter(place => not rule_outs[..at].any(earlier => earlier.place == place))
+    if not holds(grid, left, hint) { hint.rule_outs.insert(0, dead_end) }
   }
 
+  hint.rule_outs
+}
+
+// Shortens each rule-out's chain, given the rule-outs before it.
+fn shorten_chains(grid: Grid, open: [Place], rule_outs: [DeadEnd]) -> List<DeadEnd> {
   claim every grade: Grade {
-    if is_within_grade(candidates, grade) { is_within_grade(result.rule_outs, grade) }
+    if is_within_grade(rule_outs, grade) { is_within_grade(result, grade) }
   }
 
-  if as_forced_now(grid, open, forced) is some(plain) {
-    return Hint { rule_outs: [], forced: plain }
-  }
-
-  // Which dominoes a sentence can do without depends on the rule-outs before it, so those are
-  // chosen first. Then some may have to go, if they only served to force a domino that's been left
-  // out.
-  var left = copy open, rule_outs = List<DeadEnd>()
-  for dead_end in shortest_hint(grid, open, candidates, forced).rule_outs {
-    rule_outs.push(without_idle_dominoes(grid, left, dead_end))
+  var left = copy open, shortened = List<DeadEnd>()
+  for dead_end in rule_outs {
+    shortened.push(shorten_chain(grid, left, dead_end))
     left.retain(place => place != dead_end.place)
   }
 
-  shortest_hint(grid, open, rule_outs, forced)
+  shortened
 }
 
 // Leaves out each forced domino that the sentence is true without. It works backward, so if either
 // of two would do, the earlier stays.
-fn without_idle_dominoes(grid: Grid, open: [Place], dead_end: DeadEnd) -> DeadEnd {
+fn shorten_chain(grid: Grid, open: [Place], dead_end: DeadEnd) -> DeadEnd {
   claim result.chain.size <= dead_end.chain.size
 
   var kept = copy dead_end
@@ -148,20 +191,6 @@ fn without_idle_dominoes(grid: Grid, open: [Place], dead_end: DeadEnd) -> DeadEn
   }
 
   kept
-}
-
-// Keeps just the candidates that the hint can't do without. It works backward, so one that only
-// helped a needless one goes too.
-fn shortest_hint(grid: Grid, open: [Place], candidates: [DeadEnd], forced: Forced) -> Hint {
-  claim result.forced == forced and every dead_end in result.rule_outs { candidates.has(dead_end) }
-
-  var hint = Hint { rule_outs: [], forced }
-  for at, candidate in reverse candidates {
-    left = open.filter(place => not candidates[..at].any(earlier => earlier.place == place))
-    if not holds(grid, left, hint) { hint.rule_outs.insert(0, candidate) }
-  }
-
-  hint
 }
 
 // Whether each part of the hint follows from these open places, and the parts before it.

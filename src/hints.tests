@@ -290,6 +290,6 @@ test "if either of two forced dominoes would do, the earlier stays" {
   forced = [across(0, 2), across(0, 6)].map(place => Forced { need: :square(place.first), place })
   for chain in [forced, forced.reversed()] {
     both = DeadEnd { place: across(0, 0), chain, stranded: :square(across(0, 3).second) }
-    expect without_idle_dominoes(grid, open, both).chain == chain[..1]
+    expect shorten_chain(grid, open, both).chain == chain[..1]
   }
 }
