@@ -5,7 +5,7 @@ import ./grade { Grade }
 import ./puzzle { Puzzle }
 import ./reasoning { drawn_by, places_left }
 import ./shapes { Place }
-import ./solver
+import ./solver { Attempt }
 import ./tiles { Tile }
 
 // It's the same puzzle, with just `count` dominoes drawn in, in the order of the bare one's steps.
@@ -25,21 +25,34 @@ pub fn with_start(board: Board, bare: Puzzle, count: Size) -> Puzzle {
   if count == 0 { return bare }
 
   drawn_in = dominoes_in_order(bare)[..count]
-  numbers = board.squares.map(square => bare.grid.numbers.get(square) else panic("it's its board"))
-  var steps = bare.steps.filter(step => not (step is :lay(forced) and drawn_in.has(forced.place)))
-  var impasse = List<Place>()
-  for easier in Grade.all.filter(grade => grade.lookahead < bare.grade.lookahead) {
-    attempt = solver.solve(board, numbers, easier, drawn_in)
-    if attempt.unsettled.is_empty() {
-      steps = remove_detours(bare.grid, attempt.steps)
-      break
-    }
+  attempts = try_easier_grades(board, bare, drawn_in)
+  steps = match attempts.first_where(attempt => attempt.is_finished()) {
+    some(finished) => remove_detours(bare.grid, finished.steps)
+    none => bare.steps.filter(step => not (step is :lay(forced) and drawn_in.has(forced.place)))
+  }
 
-    impasse = places_left(bare.grid, attempt.steps, drawn_in) else panic("the solver's steps hold")
+  // The check asks where the grade just below the steps' own gets stuck. The attempts go up one
+  // grade at a time, so that's the last of them that didn't finish. Easy has no grade below it.
+  impasse: List<Place> = match attempts.last_where(attempt => not attempt.is_finished()) {
+    some(stuck) =>
+      places_left(bare.grid, stuck.steps, drawn_in) else panic("the solver's steps hold")
+    none => []
   }
 
   bare.check_start(drawn_in, steps, impasse)
     else panic("the steps lead from the start to the key, and easier ones don't")
+}
+
+// Solves from the start with each grade below the bare puzzle's, easiest first, until one finishes.
+fn try_easier_grades(board: Board, bare: Puzzle, drawn_in: [Place]) -> List<Attempt> {
+  numbers = board.squares.map(square => bare.grid.numbers.get(square) else panic("it's its board"))
+  var attempts = List<Attempt>()
+  for easier in Grade.all.filter(grade => grade.lookahead < bare.grade.lookahead) {
+    if attempts.any(attempt => attempt.is_finished()) { break }
+    attempts.push(solver.solve(board, numbers, easier, drawn_in))
+  }
+
+  attempts
 }
 
 // The domino that the steps draw first. It doesn't say where that lies.

@@ -28,7 +28,7 @@ pub fn make(board: Board, grade: Grade, seed: Int) -> Puzzle? {
   var rng = random.new(seed)
   for _ in 0..max_squares_shuffled / board.squares.size {
     (laid, attempt) = search(board, grade, edit rng)
-    if not attempt.unsettled.is_empty() or grade_of(attempt.steps) != grade { continue }
+    if not attempt.is_finished() or grade_of(attempt.steps) != grade { continue }
 
     grid = laid.grid(board)
     impasse = find_impasse(grid, attempt.steps, grade)

@@ -10,6 +10,8 @@ import ./tiles { Pips, Tile }
 // How far reasoning got. `unsettled` lists the squares that it left without a domino.
 pub data Attempt { steps: List<Step>, unsettled: List<Int> }
 
+pub fn Attempt.is_finished(self) -> Bool { @unsettled.is_empty() }
+
 // `numbers` has a number for each of the board's squares. It always takes the easiest step that
 // there is, so its hardest step is one that nobody could have done without.
 pub fn solve(board: Board, numbers: [Pips], limit: Grade, drawn_in: [Place] = []) -> Attempt {
