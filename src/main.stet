@@ -57,8 +57,15 @@ spec fn is_shape_asked_for(options: Options, shape: Shape) -> Bool {
   shape.outer == outer and shape.hole == options.hole
 }
 
+// It's the puzzle that the search made, with the start that was asked for.
+spec fn has_start_asked_for(options: Options, started: Puzzle) -> Bool {
+  any maker.make(_, _, _) returned some(bare) { is_started_from(bare, options.start, started) }
+}
+
+// Its set, board and grade are those that were asked for, too.
 spec fn is_puzzle_asked_for(options: Options, shape: Shape, started: Puzzle) -> Bool {
-  is_shape_asked_for(options, shape)
+  has_start_asked_for(options, started)
+    and is_shape_asked_for(options, shape)
     and started.grid.fills(shape)
     and started.grid.set == options.set
     and started.bare_grade == options.grade
@@ -81,40 +88,29 @@ fn advice(options: Options) -> Text {
 }
 
 fn run(options: Options) {
-  // The numbers that are printed or drawn are those of the set, board and grade that were asked
-  // for.
+  // Each thing that's printed or drawn has one claim, which says what it's given to show.
+  claim before plain_text.heading(started, shape, _) {
+    is_puzzle_asked_for(options, shape, started)
+  }
+
   claim before plain_text.numbers(started, outer) {
     any choose_shape(_) returned shape {
       outer == shape.outer and is_puzzle_asked_for(options, shape, started)
     }
   }
 
-  claim before sheet.draw(started, shape, plan, _, _, _) {
-    is_puzzle_asked_for(options, shape, started) and page.fits(plan, options.set, shape.outer)
+  claim before plain_text.drawn_in_list(started) { has_start_asked_for(options, started) }
+
+  claim before plain_text.hint_list(started, given) {
+    has_start_asked_for(options, started) and are_hints_for(started, given)
   }
 
-  // The hints are that puzzle's, and a sheet has hints and labels just if they were asked for.
-  claim before plain_text.hint_list(started, given) { are_hints_for(started, given) }
-  claim before sheet.draw(started, _, plan, _, _, given) {
-    plan.has_labels == options.hints
+  // A sheet has hints and labels just if they were asked for.
+  claim before sheet.draw(started, shape, plan, _, _, given) {
+    is_puzzle_asked_for(options, shape, started)
+      and page.fits(plan, options.set, shape.outer)
+      and plan.has_labels == options.hints
       and if options.hints { are_hints_for(started, given) } else { given.is_empty() }
-  }
-
-  // Whatever gives a grade, a start or a hint is of the puzzle with the start that was asked for.
-  claim before plain_text.heading(started, _, _) {
-    any maker.make(_, _, _) returned some(bare) { is_started_from(bare, options.start, started) }
-  }
-
-  claim before plain_text.drawn_in_list(started) {
-    any maker.make(_, _, _) returned some(bare) { is_started_from(bare, options.start, started) }
-  }
-
-  claim before plain_text.hint_list(started, _) {
-    any maker.make(_, _, _) returned some(bare) { is_started_from(bare, options.start, started) }
-  }
-
-  claim before sheet.draw(started, _, _, _, _, _) {
-    any maker.make(_, _, _) returned some(bare) { is_started_from(bare, options.start, started) }
   }
 
   // --explain begins from the bare numbers, whatever the start.
