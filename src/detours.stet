@@ -5,6 +5,8 @@ import ./reasoning { DeadEnd, Step, are_rivals, meets }
 import ./shapes { Place }
 
 pub fn remove_detours(grid: Grid, steps: [Step]) -> List<Step> {
+  claim every step in result { steps.has(step) }
+
   // It works backward, so a step that only helped a detour goes too.
   var kept = List<Step>()
   for _, step in reverse steps {

@@ -1,19 +1,38 @@
 // The dominoes that are drawn in to start the solver off. They're the first that the steps draw.
 import ./board { Board }
 import ./detours { remove_detours }
-import ./grade { Grade }
+import ./grade { Grade, dominoes_pictured }
 import ./puzzle { Puzzle }
-import ./reasoning { drawn_by, places_left }
+import ./reasoning { Step, drawn_by, places_left }
 import ./shapes { Place }
 import ./solver { Attempt }
 import ./tiles { Tile }
 
 // It's the same puzzle, with just `count` dominoes drawn in, in the order of the bare one's steps.
+// Unless that lowers the grade, its steps are the rest of the bare one's.
 pub spec fn is_started_from(bare: Puzzle, count: Size, started: Puzzle) -> Bool {
   identical(started.grid, bare.grid)
     and started.bare_grade == bare.bare_grade
     and started.drawn_in.size == count
     and started.drawn_in == drawn_by(bare.steps).map(forced => forced.place).first_items(count)
+    and (count > 0 or identical(started, bare))
+    and (started.grade.lookahead < bare.grade.lookahead
+      or are_rest_of(bare.steps, count, started.steps))
+}
+
+// `rest` draws all but the first `count` dominoes of these steps, in the same order and for the
+// same reasons, and has the same rule-outs.
+pub spec fn are_rest_of(steps: [Step], count: Size, rest: [Step]) -> Bool {
+  count <= drawn_by(steps).size
+    and drawn_by(rest) == drawn_by(steps)[count..]
+    and rest.filter(step => step is :rule_out(_)) == steps.filter(step => step is :rule_out(_))
+}
+
+spec fn are_easier_than(grade: Grade, steps: [Step]) -> Bool {
+  any easier: Grade {
+    easier.lookahead < grade.lookahead
+      and steps.all(step => dominoes_pictured(step) <= easier.lookahead)
+  }
 }
 
 // Draws in the first dominoes, and grades what's left. If an easier grade can finish that, the
@@ -28,8 +47,10 @@ pub fn with_start(board: Board, bare: Puzzle, count: Size) -> Puzzle {
   attempts = try_easier_grades(board, bare, drawn_in)
   steps = match attempts.first_where(attempt => attempt.is_finished()) {
     some(finished) => remove_detours(bare.grid, finished.steps)
-    none => bare.steps.filter(step => not (step is :lay(forced) and drawn_in.has(forced.place)))
+    none => skip_first_dominoes(bare.steps, count)
   }
+
+  prove are_easier_than(bare.grade, steps) or are_rest_of(bare.steps, count, steps)
 
   // The check asks where the grade just below the steps' own gets stuck. The attempts go up one
   // grade at a time, so that's the last of them that didn't finish. Easy has no grade below it.
@@ -45,6 +66,8 @@ pub fn with_start(board: Board, bare: Puzzle, count: Size) -> Puzzle {
 
 // Solves from the start with each grade below the bare puzzle's, easiest first, until one finishes.
 fn try_easier_grades(board: Board, bare: Puzzle, drawn_in: [Place]) -> List<Attempt> {
+  claim every attempt in result { are_easier_than(bare.grade, attempt.steps) }
+
   numbers = board.squares.map(square => bare.grid.numbers.get(square) else panic("it's its board"))
   var attempts = List<Attempt>()
   for easier in Grade.all.filter(grade => grade.lookahead < bare.grade.lookahead) {
@@ -53,6 +76,22 @@ fn try_easier_grades(board: Board, bare: Puzzle, drawn_in: [Place]) -> List<Atte
   }
 
   attempts
+}
+
+// Leaves out the steps that draw the first `count` dominoes. The rule-outs among those stay, since
+// later steps may rely on them.
+fn skip_first_dominoes(steps: [Step], count: Size) -> List<Step> {
+  claim if count <= drawn_by(steps).size { are_rest_of(steps, count, result) }
+
+  var rest = List<Step>(), skipped = 0
+  for at, step in steps {
+    invariant skipped == min(count, drawn_by(steps[..at]).size)
+    invariant drawn_by(rest) == drawn_by(steps[..at])[skipped..]
+
+    if step is :lay(_) and skipped < count { skipped += 1 } else { rest.push(step) }
+  }
+
+  rest
 }
 
 // The domino that the steps draw first. It doesn't say where that lies.

@@ -4,11 +4,12 @@ import system
 import ./board { Board }
 import ./grade { Grade }
 import ./head_start { is_started_from, with_start }
-import ./hints { Hint, are_hints_for, hints_for }
+import ./hints { Hint, are_hints_for, are_in_order, hints_for }
 import ./maker
 import ./page { Paper }
 import ./plain_text
 import ./puzzle { Puzzle }
+import ./reasoning { drawn_by }
 import ./shapes { Extent, Shape }
 import ./sheet { Pages }
 import ./tiles { DominoSet, set_name, tile_count }
@@ -59,7 +60,7 @@ spec fn is_shape_asked_for(options: Options, shape: Shape) -> Bool {
 
 // It's the puzzle that the search made, with the start that was asked for.
 spec fn has_start_asked_for(options: Options, started: Puzzle) -> Bool {
-  any maker.make(_, _, _) returned some(bare) { is_started_from(bare, options.start, started) }
+  last maker.make returned some(bare) and is_started_from(bare, options.start, started)
 }
 
 // Its set, board and grade are those that were asked for, too.
@@ -69,6 +70,14 @@ spec fn is_puzzle_asked_for(options: Options, shape: Shape, started: Puzzle) -> 
     and started.grid.fills(shape)
     and started.grid.set == options.set
     and started.bare_grade == options.grade
+}
+
+// They're that puzzle's hints. Unless its grade was lowered, they follow the steps of --explain.
+spec fn are_hints_asked_for(options: Options, started: Puzzle, hints: [Hint]) -> Bool {
+  are_hints_for(started, hints)
+    and last maker.make returned some(bare)
+    and (started.grade.lookahead < bare.grade.lookahead
+      or are_in_order(hints, drawn_by(bare.steps)[options.start..]))
 }
 
 fn choose_shape(options: Options) -> Shape {
@@ -102,7 +111,7 @@ fn run(options: Options) {
   claim before plain_text.drawn_in_list(started) { has_start_asked_for(options, started) }
 
   claim before plain_text.hint_list(started, given) {
-    has_start_asked_for(options, started) and are_hints_for(started, given)
+    has_start_asked_for(options, started) and are_hints_asked_for(options, started, given)
   }
 
   // A sheet has hints and labels just if they were asked for.
@@ -110,12 +119,19 @@ fn run(options: Options) {
     is_puzzle_asked_for(options, shape, started)
       and page.fits(plan, options.set, shape.outer)
       and plan.has_labels == options.hints
-      and if options.hints { are_hints_for(started, given) } else { given.is_empty() }
+      and if options.hints {
+        are_hints_asked_for(options, started, given)
+      } else {
+        given.is_empty()
+      }
   }
 
   // --explain begins from the bare numbers, whatever the start.
   claim before plain_text.steps(explained) {
-    explained.drawn_in.is_empty() and explained.grade == options.grade
+    last maker.make returned some(bare)
+      and identical(explained, bare)
+      and explained.drawn_in.is_empty()
+      and explained.grade == options.grade
   }
 
   shape = choose_shape(options)

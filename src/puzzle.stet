@@ -68,6 +68,7 @@ pub fn Puzzle.check_start(self, drawn_in: [Place], steps: [Step], impasse: [Plac
   claim if result is some(started) {
     identical(started.grid, @grid)
       and started.drawn_in == drawn_in
+      and started.steps == steps
       and started.bare_grade == @bare_grade
   }
 

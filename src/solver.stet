@@ -2,7 +2,7 @@
 // that it tries, so it works on indexes: a place is its position in the board's links, and a need
 // is a square's position, or comes after those if it's a tile.
 import ./board { Board, Link }
-import ./grade { Grade }
+import ./grade { Grade, dominoes_pictured }
 import ./reasoning { DeadEnd, Forced, Need, Step }
 import ./shapes { Place }
 import ./tiles { Pips, Tile }
@@ -15,6 +15,8 @@ pub fn Attempt.is_finished(self) -> Bool { @unsettled.is_empty() }
 // `numbers` has a number for each of the board's squares. It always takes the easiest step that
 // there is, so its hardest step is one that nobody could have done without.
 pub fn solve(board: Board, numbers: [Pips], limit: Grade, drawn_in: [Place] = []) -> Attempt {
+  claim result.steps.all(step => dominoes_pictured(step) <= limit.lookahead)
+
   var pad = Pad(board, numbers), steps = List<Step>()
   for place in drawn_in {
     pad.lay(board.links.find_where(link => link.place == place) else panic("it's on the board"))
@@ -89,6 +91,8 @@ fn Pad.close(edit self, place: Int) {
 
 // Finds a place to rule out, by picturing as few dominoes as it can.
 fn Pad.find_dead_end(self, max_lookahead: Int) -> (Int, DeadEnd)? {
+  claim if result is some((_, dead_end)) { dead_end.chain.size < max_lookahead }
+
   for lookahead in 1..=max_lookahead {
     for place, link in @links {
       if @is_met[link.first] or not @open[link.first].has(place) { continue }
@@ -103,6 +107,10 @@ fn Pad.find_dead_end(self, max_lookahead: Int) -> (Int, DeadEnd)? {
 // looks for a need that the latest one strands. Each forced domino has to be a consequence of the
 // one just before it, so that a person can follow the line of thought.
 fn Pad.follow(self, pictured: [Int], chain: [Forced], lookahead: Int) -> DeadEnd? {
+  claim if chain.size < pictured.size <= lookahead and result is some(dead_end) {
+    dead_end.chain.size < lookahead
+  }
+
   for need in @disturbed_by(pictured[pictured.size - 1]) {
     if pictured.any(place => @needs[place].has(need)) { continue }
 
