@@ -13,13 +13,13 @@ import ./page {
 import ./puzzle { Puzzle }
 import ./shapes { Extent, Place, Shape, Square, places_among }
 import ./square_names { column_name, row_name }
+import ./svg { Rectangle }
 import ./tiles { DominoSet, Tile, full_set, set_name }
 import ./wording { describe_hint }
 
 pub type Pages = both | puzzle | hints | key
 
 const title_font = 30
-const digit_width = 10  // A period and a space together are as wide.
 
 // Every page has both lines, so that a loose one can be matched to its puzzle, or made again.
 type Caption { name: Text, details: Text }
@@ -51,27 +51,7 @@ pub fn draw(
   if pages is :both | :hints { drawn += hint_pages(puzzle.grid, hints, plan, caption) }
   if pages is :both | :key { drawn.push(key_page(puzzle, shape.outer, plan, caption)) }
 
-  var stacked = List<Html>()
-  for at, content in drawn {
-    stacked.push("<g transform=\"translate(0 {at * plan.height})\">\n{content}</g>\n")
-  }
-
-  svg_file(plan, drawn.size, "<title>{caption.name}</title>\n{stacked}")
-}
-
-// The style asks a browser for the plan's paper, with no margins. Otherwise it would shrink the
-// print, and break the pages in the wrong places. An Html can't hold a style inside an svg element,
-// so this outer part is plain text, and takes no strings.
-fn svg_file(plan: Plan, page_count: Int, content: Html) -> Text {
-  width = plan.width
-  height = page_count * plan.height
-  """
-    <svg xmlns="http://www.w3.org/2000/svg" width="{width}pt" height="{height}pt" viewBox="0 0 {width} {height}" font-family="Arial, Helvetica, sans-serif" text-anchor="middle">
-    <style>@page \{ size: {plan.width}pt {plan.height}pt; margin: 0 }</style>
-    <rect width="{width}" height="{height}" fill="white"></rect>
-    {content.xml()}</svg>
-
-    """
+  svg.document(caption.name, plan.width, plan.height, drawn)
 }
 
 // This is given the grid and not the puzzle, so it can't show a border that isn't drawn in.
@@ -91,11 +71,16 @@ fn puzzle_page(
   area = board_area(plan, shape.outer)
   borders = drawn_in.map(place => border(area, place))
   dots = corner_dots(area, grid, drawn_in)
-  board = Html.join([edges(area, shape), Html.join(borders), dots, numbers(area, grid, plan)])
+  board = svg.group_with_id("puzzle", [
+    edges(area, shape),
+    Html.join(borders),
+    dots,
+    numbers(area, grid, plan),
+  ])
   found = drawn_in.map(place => grid.tile_on_board(place))
   list = checklist(grid.set, found, plan, area.y(shape.outer.rows))
   names = square_labels(plan, shape.outer)
-  "{heading}{names}<g id=\"puzzle\">\n{board}</g>\n<g id=\"checklist\">\n{list}</g>\n"
+  Html.join([heading, names, board, list])
 }
 
 const how_to_use_hints: List<Text> = [
@@ -120,7 +105,7 @@ fn hint_pages(grid: Grid, hints: [Hint], plan: Plan, caption: Caption) -> List<H
     if at == 0 { intro += how_to_use_hints }
     heading = header(plan, "Hints", caption, intro.map(line => line[..]))
     lines = placed.filter(line => line.page == at).map(line => hint_line(line))
-    drawn.push("{heading}<g class=\"hints\">\n{lines}</g>\n")
+    drawn.push(Html.join([heading, svg.group_with_class("hints", lines)]))
   }
 
   drawn
@@ -130,11 +115,13 @@ fn hint_pages(grid: Grid, hints: [Hint], plan: Plan, caption: Caption) -> List<H
 fn hint_line(placed: PlacedLine) -> Html {
   line = placed.line
   baseline = placed.top + min_font
-  number = line.number else return text_from(line.left, baseline, "{line.words}")
+  number = line.number else return svg.text_from(line.left, baseline, "{line.words}")
 
   (lead, some(rest)) = line.words.cut('.') else panic("a hint's first sentence fits on a line")
-  left = line.left - digit_width * "{number}.".size
-  text_from(left, baseline, "{number}. <tspan font-weight=\"bold\">{lead}.</tspan>{rest}")
+
+  // The period and the space after the number are together as wide as one more digit.
+  left = line.left - svg.width_of_digits("{number}".size + 1, min_font)
+  svg.text_from(left, baseline, "{number}. {svg.bold_span("{lead}.")}{rest}")
 }
 
 // The key has the same size and position as the puzzle, to make them easy to compare.
@@ -146,7 +133,11 @@ fn key_page(puzzle: Puzzle, outer: Extent, plan: Plan, caption: Caption) -> Html
   area = board_area(plan, outer)
   borders = puzzle.key.map(place => border(area, place))
   names = square_labels(plan, outer)
-  "{heading}{names}<g id=\"key\">\n{borders}{numbers(area, puzzle.grid, plan)}</g>\n"
+  Html.join([
+    heading,
+    names,
+    svg.group_with_id("key", borders + [numbers(area, puzzle.grid, plan)]),
+  ])
 }
 
 fn tip(puzzle: Puzzle) -> Text {
@@ -177,12 +168,12 @@ table reasoning_needed(grade: Grade) -> Str {
 fn header(plan: Plan, title: Str, caption: Caption, lines: [Str]) -> Html {
   center = plan.width / 2
   var parts: List<Html> = [
-    bold_text(center, margin + 24, title_font, title),
-    bold_text(center, margin + 50, min_font, caption.name),
-    bold_text(center, margin + 72, min_font, caption.details),
+    svg.bold_text(center, margin + 24, title_font, title),
+    svg.bold_text(center, margin + 50, min_font, caption.name),
+    svg.bold_text(center, margin + 72, min_font, caption.details),
   ]
   for at, line in lines {
-    parts.push(text(center, margin + 98 + at * line_height, line))
+    parts.push(svg.text(center, margin + 98 + at * line_height, line))
   }
 
   Html.join(parts)
@@ -200,10 +191,12 @@ fn Area.x(self, column: Int) -> Int { @left + column * @square }
 fn Area.y(self, row: Int) -> Int { @top + row * @square }
 
 fn Area.outline(self, corner: Square, extent: Extent, fill: Str) -> Html {
-  """
-    <rect x="{@x(corner.column)}" y="{@y(corner.row)}" width="{extent.columns * @square}" height="{extent.rows * @square}" rx="6" fill="{fill}" stroke="black" stroke-width="3"></rect>
-
-    """
+  (width, height) = (extent.columns * @square, extent.rows * @square)
+  Rectangle { x: @x(corner.column), y: @y(corner.row), width, height }.outlined(
+    radius: 6,
+    fill,
+    thickness: 3.0,
+  )
 }
 
 // Labels are in plain type on gray bands, so that they aren't taken for the board's bold numbers.
@@ -212,28 +205,26 @@ fn square_labels(plan: Plan, outer: Extent) -> Html {
 
   area = board_area(plan, outer)
   left = area.left - label_width(plan.has_labels)
-  var parts: List<Html> = [
-    band(area.left, header_bottom, outer.columns * area.square, column_band),
-    band(left, area.top, row_band, outer.rows * area.square),
-  ]
+  above = Rectangle {
+    x: area.left,
+    y: header_bottom,
+    width: outer.columns * area.square,
+    height: column_band,
+  }
+
+  beside = Rectangle { x: left, y: area.top, width: row_band, height: outer.rows * area.square }
+  var parts = [above, beside].map(band => band.shaded("#d8d8d8"))
   for column in 0..outer.columns {
-    baseline = centered_baseline(header_bottom, column_band, min_font)
-    parts.push(text(area.x(column) + area.square / 2, baseline, column_name(column)))
+    baseline = svg.centered_baseline(header_bottom, column_band, min_font)
+    parts.push(svg.text(area.x(column) + area.square / 2, baseline, column_name(column)))
   }
 
   for row in 0..outer.rows {
-    baseline = centered_baseline(area.y(row), area.square, min_font)
-    parts.push(text(left + row_band / 2, baseline, row_name(row)))
+    baseline = svg.centered_baseline(area.y(row), area.square, min_font)
+    parts.push(svg.text(left + row_band / 2, baseline, row_name(row)))
   }
 
-  "<g class=\"labels\">\n{parts}</g>\n"
-}
-
-fn band(x: Int, y: Int, width: Int, height: Int) -> Html {
-  """
-    <rect x="{x}" y="{y}" width="{width}" height="{height}" fill="#d8d8d8" stroke="none"></rect>
-
-    """
+  svg.group_with_class("labels", parts)
 }
 
 fn edges(area: Area, shape: Shape) -> Html {
@@ -251,9 +242,7 @@ fn corner_dots(area: Area, grid: Grid, drawn_in: [Place]) -> Html {
     if drawn_in.any(place => is_on_outline(place, row, column)) { continue }
     others = [(row - 1, column - 1), (row - 1, column), (row, column - 1)]
     if others.all(((r, c)) => grid.numbers.has(Square { row: r, column: c })) {
-      dots.push(
-        "<circle cx=\"{area.x(column)}\" cy=\"{area.y(row)}\" r=\"2\" fill=\"#777\"></circle>\n"
-      )
+      dots.push(svg.dot(area.x(column), area.y(row)))
     }
   }
 
@@ -268,25 +257,22 @@ fn is_on_outline(place: Place, row: Int, column: Int) -> Bool {
 
 fn numbers(area: Area, grid: Grid, plan: Plan) -> Html {
   Html.join(grid.numbers.map((square, pips) => {
-    number(area.x(square.column), area.y(square.row), area.square, plan.board_font, pips)
+    svg.number(area.x(square.column), area.y(square.row), area.square, plan.board_font, pips)
   }))
 }
 
 fn border(area: Area, place: Place) -> Html {
   inset = max(area.square / 16, 2)
-  left = area.x(place.first.column) + inset
-  top = area.y(place.first.row) + inset
-  right = area.x(place.second.column + 1) - inset
-  bottom = area.y(place.second.row + 1) - inset
-  """
-    <rect x="{left}" y="{top}" width="{right - left}" height="{bottom - top}" rx="{area.square / 5}" fill="#f0f0f0" stroke="black" stroke-width="2.5"></rect>
-
-    """
+  x = area.x(place.first.column) + inset
+  y = area.y(place.first.row) + inset
+  width = area.x(place.second.column + 1) - inset - x
+  height = area.y(place.second.row + 1) - inset - y
+  Rectangle { x, y, width, height }.outlined(radius: area.square / 5, "#f0f0f0", thickness: 2.5)
 }
 
 fn checklist(set: DominoSet, found: [Tile], plan: Plan, top: Int) -> Html {
   var parts: List<Html> = [
-    bold_text(
+    svg.bold_text(
       plan.width / 2,
       top + checklist_heading - 12,
       min_font,
@@ -303,27 +289,30 @@ fn checklist(set: DominoSet, found: [Tile], plan: Plan, top: Int) -> Html {
     if found.has(tile) { parts.push(cross(x, y, plan, tile)) }
   }
 
-  Html.join(parts)
+  svg.group_with_id("checklist", parts)
 }
 
 // A double begins each number's run in the list, so shading it helps the eye to find its place.
 fn listed_tile(x: Int, y: Int, plan: Plan, tile: Tile) -> Html {
   half = plan.half
   fill = if tile.low == tile.high { "#e4e4e4" } else { "white" }
-  low = number(x, y, half, plan.checklist_font, tile.low)
-  high = number(x + half, y, half, plan.checklist_font, tile.high)
-  """
-    <rect x="{x}" y="{y}" width="{2 * half}" height="{half}" rx="{half / 6}" fill="{fill}" stroke="black" stroke-width="1.5"></rect>
-    <line x1="{x + half}" y1="{y + 4}" x2="{x + half}" y2="{y + half - 4}" stroke="black"></line>
-    {low}{high}
-    """
+  Html.join([
+    Rectangle { x, y, width: 2 * half, height: half }.outlined(
+      radius: half / 6,
+      fill,
+      thickness: 1.5,
+    ),
+    svg.upright_line(x + half, y + 4, y + half - 4),
+    svg.number(x, y, half, plan.checklist_font, tile.low),
+    svg.number(x + half, y, half, plan.checklist_font, tile.high),
+  ])
 }
 
 // An X over a listed domino. Its strokes bend to pass between the numbers, since a straight X that
 // missed two-digit numbers would be no more than a bar.
 fn cross(x: Int, y: Int, plan: Plan, tile: Tile) -> Html {
   font = plan.checklist_font
-  number_width = ("{tile.high}".size * digit_width * font).ceil_div(min_font)
+  number_width = svg.width_of_digits("{tile.high}".size, font)
   (center, middle) = (x + plan.half, y + plan.half / 2)
 
   // From the X's center, a bend is this far down and across, just clear of a number's corner.
@@ -333,35 +322,6 @@ fn cross(x: Int, y: Int, plan: Plan, tile: Tile) -> Html {
 
   Html.join([1, -1].map(side => {
     bends = [(-tip, -tip), (-across, -down), (across, down), (tip, tip)]
-    points = bends.map(((right, below)) => "{center + side * right},{middle + below}").join(" ")
-    """
-      <polyline points="{points}" fill="none" stroke="black" stroke-width="2.5" stroke-linejoin="round"></polyline>
-
-      """
+    svg.stroke(bends.map(((right, below)) => (center + side * right, middle + below)))
   }))
-}
-
-// Centers a number in a square.
-fn number(left: Int, top: Int, side: Int, font: Int, pips: Int) -> Html {
-  bold_text(left + side / 2, centered_baseline(top, side, font), font, "{pips}")
-}
-
-// Digits and capitals are about 0.7 of their font's size tall.
-fn centered_baseline(top: Int, height: Int, font: Int) -> Int {
-  top + (10 * height + 7 * font + 10) / 20
-}
-
-fn bold_text(x: Int, baseline: Int, font: Int, content: Str) -> Html {
-  require font >= min_font
-
-  "<text x=\"{x}\" y=\"{baseline}\" font-size=\"{font}\" font-weight=\"bold\">{content}</text>\n"
-}
-
-fn text(x: Int, baseline: Int, content: Str) -> Html {
-  "<text x=\"{x}\" y=\"{baseline}\" font-size=\"{min_font}\">{content}</text>\n"
-}
-
-// This begins at `left`, where other text is centered.
-fn text_from(left: Int, baseline: Int, content: Html) -> Html {
-  "<text x=\"{left}\" y=\"{baseline}\" font-size=\"{min_font}\" text-anchor=\"start\">{content}</text>\n"
 }

@@ -530,5 +530,5 @@ test "a cross misses its numbers at every size of checklist" {
 
   list = checklist(set, full_set(set), plan, 100).xml()
   expect_readable(Page { top: 0, width: plan.width, height: plan.height, content: list })
-  expect crossed_off("<g id=\"checklist\">\n{list}</g>").size == model.whole_set(set).size
+  expect crossed_off(list).size == model.whole_set(set).size
 }
