@@ -1,9 +1,7 @@
 // Draws the large-print sheet as SVG: a page with the puzzle and its checklist, any pages of hints,
 // and then the key.
 import markup
-import ./grade { Grade }
 import ./grid { Grid }
-import ./head_start { next_domino }
 import ./hint_layout { PlacedLine, place_lines, wrap_hint }
 import ./hints { Hint }
 import ./page {
@@ -11,28 +9,16 @@ import ./page {
   margin, min_font, row_band, tile_gap,
 }
 import ./puzzle { Puzzle }
-import ./shapes { Extent, Place, Shape, Square, places_among }
+import ./shapes { Extent, Place, Shape, Square }
+import ./sheet_words { Caption }
 import ./square_names { column_name, row_name }
 import ./svg { Rectangle }
-import ./tiles { DominoSet, Tile, full_set, set_name }
+import ./tiles { DominoSet, Tile, full_set }
 import ./wording { describe_hint }
 
 pub type Pages = both | puzzle | hints | key
 
 const title_font = 30
-
-// Every page has both lines, so that a loose one can be matched to its puzzle, or made again.
-type Caption { name: Text, details: Text }
-
-fn Caption.new(puzzle: Puzzle, shape: Shape, seed: Int) -> Caption {
-  var details = "{shape}"
-  if not puzzle.drawn_in.is_empty() { details.add(" · start {puzzle.drawn_in.size}") }
-  if puzzle.lowered_from() is some(grade) { details.add(" · made as {grade}") }
-  Caption {
-    name: "{puzzle.grade.title} · {set_name(puzzle.grid.set)} set · puzzle {seed}",
-    details,
-  }
-}
 
 pub fn draw(
   puzzle: Puzzle,
@@ -45,7 +31,9 @@ pub fn draw(
   caption = Caption(puzzle, shape, seed)
   var drawn = List<Html>()
   if pages is :both | :puzzle {
-    drawn.push(puzzle_page(puzzle.grid, puzzle.drawn_in, shape, plan, caption, tip(puzzle)))
+    drawn.push(
+      puzzle_page(puzzle.grid, puzzle.drawn_in, shape, plan, caption, sheet_words.tip(puzzle))
+    )
   }
 
   if pages is :both | :hints { drawn += hint_pages(puzzle.grid, hints, plan, caption) }
@@ -61,13 +49,9 @@ fn puzzle_page(
   shape: Shape,
   plan: Plan,
   caption: Caption,
-  tip_line: Str,
+  tip: Text,
 ) -> Html {
-  heading = header(plan, "Find the Hidden Dominoes", caption, [
-    "Outline the numbers in pairs, across or down, so that",
-    "each domino in the list below appears exactly once.",
-    tip_line,
-  ])
+  heading = header(plan, sheet_words.puzzle_title, caption, sheet_words.how_to_solve + [tip])
   area = board_area(plan, shape.outer)
   borders = drawn_in.map(place => border(area, place))
   dots = corner_dots(area, grid, drawn_in)
@@ -83,13 +67,6 @@ fn puzzle_page(
   Html.join([heading, names, board, list])
 }
 
-const how_to_use_hints: List<Text> = [
-  "Read down to the first domino that is not crossed off,",
-  "and follow just that hint. A1 means column A, row 1.",
-  "If a hint does not work, then one of the dominoes",
-  "that you have drawn is misplaced.",
-]
-
 fn hint_pages(grid: Grid, hints: [Hint], plan: Plan, caption: Caption) -> List<Html> {
   wrapped = List.filled_by(hints.size, at => {
     wrap_hint(at + 1, describe_hint(grid, hints[at]), plan.width)
@@ -101,9 +78,7 @@ fn hint_pages(grid: Grid, hints: [Hint], plan: Plan, caption: Caption) -> List<H
 
   var drawn = List<Html>()
   for at in 0..count {
-    var intro: List<Text> = ["Page {at + 1} of {count}"]
-    if at == 0 { intro += how_to_use_hints }
-    heading = header(plan, "Hints", caption, intro.map(line => line[..]))
+    heading = header(plan, sheet_words.hints_title, caption, sheet_words.hint_page_lines(at, count))
     lines = placed.filter(line => line.page == at).map(line => hint_line(line))
     drawn.push(Html.join([heading, svg.group_with_class("hints", lines)]))
   }
@@ -126,10 +101,7 @@ fn hint_line(placed: PlacedLine) -> Html {
 
 // The key has the same size and position as the puzzle, to make them easy to compare.
 fn key_page(puzzle: Puzzle, outer: Extent, plan: Plan, caption: Caption) -> Html {
-  heading = header(plan, "Answer Key", caption, [
-    "This is the only way to draw the borders.",
-    reasoning_needed(puzzle.grade),
-  ])
+  heading = header(plan, sheet_words.key_title, caption, sheet_words.key_lines(puzzle.grade))
   area = board_area(plan, outer)
   borders = puzzle.key.map(place => border(area, place))
   names = square_labels(plan, outer)
@@ -140,32 +112,7 @@ fn key_page(puzzle: Puzzle, outer: Extent, plan: Plan, caption: Caption) -> Html
   ])
 }
 
-fn tip(puzzle: Puzzle) -> Text {
-  match puzzle.grade {
-    :easy if not puzzle.drawn_in.is_empty() => "Look for the {next_domino(puzzle)} next."
-    :easy => "Start with the {unique_pair(puzzle.grid)}. It fits in only one place."
-    :medium => "Tip: leave each number a partner and each domino a place."
-    :hard => "Tip: picture a domino, and follow what it would force."
-  }
-}
-
-// An easy puzzle has to begin with a unique pair, unless it's a strip. And a strip has too few
-// places to give each domino two. Of several, this picks the one that the solver sees first.
-fn unique_pair(grid: Grid) -> Tile {
-  pairs = places_among(grid.numbers.keys()).filter_map(place => grid.tile_at(place))
-  pairs
-      .filter(tile => pairs.count(other => other == tile) == 1)
-      .min_by(tile => (tile.high, tile.low))
-    else panic("an easy puzzle has a unique pair")
-}
-
-table reasoning_needed(grade: Grade) -> Str {
-  :easy   => "At every turn, some domino has only one way to go."
-  :medium => "To find it, you have to look one domino ahead."
-  :hard   => "To find it, you have to look two or three dominoes ahead."
-}
-
-fn header(plan: Plan, title: Str, caption: Caption, lines: [Str]) -> Html {
+fn header(plan: Plan, title: Str, caption: Caption, lines: [Text]) -> Html {
   center = plan.width / 2
   var parts: List<Html> = [
     svg.bold_text(center, margin + 24, title_font, title),
@@ -276,7 +223,7 @@ fn checklist(set: DominoSet, found: [Tile], plan: Plan, top: Int) -> Html {
       plan.width / 2,
       top + checklist_heading - 12,
       min_font,
-      "Cross off each domino as you find it",
+      sheet_words.checklist_title,
     ),
   ]
   all_tiles = full_set(set)

@@ -1,10 +1,12 @@
 // These tests read the drawn sheet back by where things are on it, as a person would.
 import ./board { standard_rectangle }
+import ./grade { Grade }
 import ./hints { hints_for }
 import ./model
 import ./page { Paper }
 import ./plain_text
 import ./samples { frame, key_of, numbers_of, puzzle_for, rectangle, started, usual_shape }
+import ./sheet_words { reasoning_needed, tip }
 import ./svg_reader {
   Label, Outline, Page, attribute, bands, between, expect_readable, group, labels, outlines,
   pages_of, read_borders, read_numbers, strokes,
