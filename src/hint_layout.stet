@@ -1,11 +1,6 @@
 // Wraps the hints' lines and shares them out among pages. Everything is in points.
+import ./header { first_hints_top, hints_top }
 import ./page { line_height, margin, min_font }
-
-// The hints begin here, below the heading and the page's place.
-pub const hints_top = 156
-
-// The first page also says how to use them.
-pub const first_hints_top = hints_top + 4 * line_height
 
 // Sentences begin here, which leaves room for a three-digit number.
 pub const sentence_left = margin + 42

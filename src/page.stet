@@ -1,4 +1,5 @@
 // Where things go on a page, in points. Print never shrinks to fit: the paper grows instead.
+import ./header
 import ./shapes { Extent }
 import ./square_names { column_name }
 import ./tiles { DominoSet, tile_count }
@@ -11,9 +12,6 @@ pub table Paper | width: Int | height: Int {
 pub const min_font = 18
 pub const line_height = 24
 pub const margin = 36
-
-// The title, the caption and the instructions end here.
-pub const header_bottom = 196
 
 // The room between the board and the checklist, which holds the checklist's heading.
 pub const checklist_heading = 44
@@ -69,7 +67,7 @@ pub fn plan(set: DominoSet, outer: Extent, paper: Paper, has_labels: Bool) -> Pl
 // an inch.
 pub spec fn fits(plan: Plan, set: DominoSet, outer: Extent) -> Bool {
   checklist_rows = tile_count(set).ceil_div(max(plan.tiles_per_row, 1))
-  board_top = header_bottom + label_height(plan.has_labels)
+  board_top = header.puzzle_top + label_height(plan.has_labels)
   checklist_top = board_top + outer.rows * plan.square + checklist_heading
 
   margin >= 36
@@ -90,7 +88,7 @@ fn plan_on(set: DominoSet, outer: Extent, has_labels: Bool, width: Int, height: 
   has_two_letters = has_labels and column_name(outer.columns - 1).size > 1
   smallest_square = if has_two_letters { min_square_for_two_letters } else { min_square }
   board_width = width - 2 * margin - label_width(has_labels)
-  board_top = header_bottom + label_height(has_labels)
+  board_top = header.puzzle_top + label_height(has_labels)
   has_two_digits = set >= 10
   min_half = if has_two_digits { 28 } else { 24 }
   for half in reverse min_half..=max_half {

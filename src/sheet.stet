@@ -2,11 +2,12 @@
 // and then the key.
 import markup
 import ./grid { Grid }
+import ./header
 import ./hint_layout { PlacedLine, place_lines, wrap_hint }
 import ./hints { Hint }
 import ./page {
-  Plan, checklist_heading, column_band, header_bottom, label_height, label_width, line_height,
-  margin, min_font, row_band, tile_gap,
+  Plan, checklist_heading, column_band, label_height, label_width, line_height, margin, min_font,
+  row_band, tile_gap,
 }
 import ./puzzle { Puzzle }
 import ./shapes { Extent, Place, Shape, Square }
@@ -17,8 +18,6 @@ import ./tiles { DominoSet, Tile, full_set }
 import ./wording { describe_hint }
 
 pub type Pages = both | puzzle | hints | key
-
-const title_font = 30
 
 pub fn draw(
   puzzle: Puzzle,
@@ -51,7 +50,8 @@ fn puzzle_page(
   caption: Caption,
   tip: Text,
 ) -> Html {
-  heading = header(plan, sheet_words.puzzle_title, caption, sheet_words.how_to_solve + [tip])
+  heading =
+    header.draw(plan.width, sheet_words.puzzle_title, caption, sheet_words.how_to_solve + [tip])
   area = board_area(plan, shape.outer)
   borders = drawn_in.map(place => border(area, place))
   dots = corner_dots(area, grid, drawn_in)
@@ -78,7 +78,12 @@ fn hint_pages(grid: Grid, hints: [Hint], plan: Plan, caption: Caption) -> List<H
 
   var drawn = List<Html>()
   for at in 0..count {
-    heading = header(plan, sheet_words.hints_title, caption, sheet_words.hint_page_lines(at, count))
+    heading = header.draw(
+      plan.width,
+      sheet_words.hints_title,
+      caption,
+      sheet_words.hint_page_lines(at, count),
+    )
     lines = placed.filter(line => line.page == at).map(line => hint_line(line))
     drawn.push(Html.join([heading, svg.group_with_class("hints", lines)]))
   }
@@ -101,7 +106,8 @@ fn hint_line(placed: PlacedLine) -> Html {
 
 // The key has the same size and position as the puzzle, to make them easy to compare.
 fn key_page(puzzle: Puzzle, outer: Extent, plan: Plan, caption: Caption) -> Html {
-  heading = header(plan, sheet_words.key_title, caption, sheet_words.key_lines(puzzle.grade))
+  heading =
+    header.draw(plan.width, sheet_words.key_title, caption, sheet_words.key_lines(puzzle.grade))
   area = board_area(plan, outer)
   borders = puzzle.key.map(place => border(area, place))
   names = square_labels(plan, outer)
@@ -112,26 +118,12 @@ fn key_page(puzzle: Puzzle, outer: Extent, plan: Plan, caption: Caption) -> Html
   ])
 }
 
-fn header(plan: Plan, title: Str, caption: Caption, lines: [Text]) -> Html {
-  center = plan.width / 2
-  var parts: List<Html> = [
-    svg.bold_text(center, margin + 24, title_font, title),
-    svg.bold_text(center, margin + 50, min_font, caption.name),
-    svg.bold_text(center, margin + 72, min_font, caption.details),
-  ]
-  for at, line in lines {
-    parts.push(svg.text(center, margin + 98 + at * line_height, line))
-  }
-
-  Html.join(parts)
-}
-
 // Where the board's squares are on the page.
 type Area { left: Int, top: Int, square: Int }
 
 fn board_area(plan: Plan, outer: Extent) -> Area {
   left = (plan.width + label_width(plan.has_labels) - outer.columns * plan.square) / 2
-  Area { left, top: header_bottom + label_height(plan.has_labels), square: plan.square }
+  Area { left, top: header.puzzle_top + label_height(plan.has_labels), square: plan.square }
 }
 
 fn Area.x(self, column: Int) -> Int { @left + column * @square }
@@ -154,7 +146,7 @@ fn square_labels(plan: Plan, outer: Extent) -> Html {
   left = area.left - label_width(plan.has_labels)
   above = Rectangle {
     x: area.left,
-    y: header_bottom,
+    y: header.puzzle_top,
     width: outer.columns * area.square,
     height: column_band,
   }
@@ -162,7 +154,7 @@ fn square_labels(plan: Plan, outer: Extent) -> Html {
   beside = Rectangle { x: left, y: area.top, width: row_band, height: outer.rows * area.square }
   var parts = [above, beside].map(band => band.shaded("#d8d8d8"))
   for column in 0..outer.columns {
-    baseline = svg.centered_baseline(header_bottom, column_band, min_font)
+    baseline = svg.centered_baseline(header.puzzle_top, column_band, min_font)
     parts.push(svg.text(area.x(column) + area.square / 2, baseline, column_name(column)))
   }
 
