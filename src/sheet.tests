@@ -1,6 +1,7 @@
 // These tests read the drawn sheet back by where things are on it, as a person would.
 import ./board { standard_rectangle }
 import ./grade { Grade }
+import ./hint_layout
 import ./hints { hints_for }
 import ./model
 import ./page { Paper }
@@ -11,6 +12,7 @@ import ./svg_reader {
   Label, Outline, Page, attribute, bands, between, expect_readable, group, labels, outlines,
   pages_of, read_borders, read_numbers, strokes,
 }
+import ./tiles { DominoSet, full_set }
 
 fn sheet_for(
   set: DominoSet,
@@ -530,7 +532,7 @@ test "a cross misses its numbers at every size of checklist" {
     tiles_per_row: 10,
   }
 
-  list = checklist(set, full_set(set), plan, 100).xml()
+  list = checklist.draw(set, full_set(set), plan, 100).xml()
   expect_readable(Page { top: 0, width: plan.width, height: plan.height, content: list })
   expect crossed_off(list).size == model.whole_set(set).size
 }
