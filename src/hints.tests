@@ -4,7 +4,7 @@ import ./grade { Grade }
 import ./model { Numbers, Spot, read_square }
 import ./plain_text
 import ./reasoning { Step }
-import ./samples { across, grid_of, key_of, numbers_of, puzzle_for, started, usual_shape }
+import ./samples { SmallSet, across, grid_of, key_of, numbers_of, puzzle_for, started, usual_shape }
 import ./square_names { square_name }
 import ./wording { describe_dead_end }
 
@@ -192,8 +192,6 @@ fn expect_good_hints(set: Int, is_frame: Bool, grade: Grade, seed: Int, start: S
 
   expect drawn.size == start + hints.size and drawn.sorted() == key_of(made)
 }
-
-type SmallSet = Int where 4 <= it <= 6
 
 test "each hint stands alone, leads to its domino and has nothing to spare" (
   set: SmallSet,

@@ -1,16 +1,7 @@
-import ./board { standard_frame, standard_rectangle }
 import ./model
 import ./reasoning { DeadEnd, Forced, Need }
-import ./samples { key_of, numbers_of }
+import ./samples { SmallSet, key_of, numbers_of, puzzle_for, usual_shape }
 import ./shapes { Extent, Shape }
-
-fn usual_board(set: Int, is_frame: Bool) -> Board {
-  if not is_frame { return Board(set, standard_rectangle(set)) }
-  Board(set, standard_frame(set) else panic("the set has a frame"))
-}
-
-// From double-four up, both usual boards have puzzles of every grade.
-type SmallSet = Int where 4 <= it <= 6
 
 test "trying every layout finds the key, and nothing else" (
   set: SmallSet,
@@ -19,24 +10,24 @@ test "trying every layout finds the key, and nothing else" (
   seed: u32,
 ) {
   set_time_limit(120s)
-  board = usual_board(set, is_frame)
-  made = make(board, grade, seed) else panic("no puzzle was found")
-  expect made.grid.numbers.keys() == board.squares
-  expect model.all_answers(numbers_of(made, board.shape), set) == [key_of(made)]
+  shape = usual_shape(set, is_frame)
+  made = puzzle_for(set, shape, grade, seed)
+  expect made.grid.numbers.keys() == shape.squares()
+  expect model.all_answers(numbers_of(made, shape), set) == [key_of(made)]
 }
 
 test "no easier reasoning would do" (set: SmallSet, is_frame: Bool, grade: Grade, seed: u32) {
   set_time_limit(120s)
-  board = usual_board(set, is_frame)
-  made = make(board, grade, seed) else panic("no puzzle was found")
-  numbers = numbers_of(made, board.shape)
+  shape = usual_shape(set, is_frame)
+  made = puzzle_for(set, shape, grade, seed)
+  numbers = numbers_of(made, shape)
   expect model.is_settled(numbers, set, looks_ahead: false) == (grade == :easy)
   expect model.is_settled(numbers, set, looks_ahead: true) == (grade != :hard)
 }
 
 test "the reasoning has no step that could be left out" (set: SmallSet, grade: Grade, seed: u32) {
   set_time_limit(120s)
-  made = make(usual_board(set, false), grade, seed) else panic("no puzzle was found")
+  made = puzzle_for(set, usual_shape(set, is_frame: false), grade, seed)
   for at, step in made.steps {
     if step is :rule_out(_) {
       expect places_left(made.grid, made.steps[..at] + made.steps[at + 1..]) != made.key
@@ -46,9 +37,9 @@ test "the reasoning has no step that could be left out" (set: SmallSet, grade: G
 
 test "double-two and double-three have easy puzzles" (is_frame: Bool, seed: u32) {
   set = each(2, 3)
-  board = usual_board(set, is_frame)
-  made = make(board, :easy, seed) else panic("no puzzle was found")
-  expect model.all_answers(numbers_of(made, board.shape), set) == [key_of(made)]
+  shape = usual_shape(set, is_frame)
+  made = puzzle_for(set, shape, :easy, seed)
+  expect model.all_answers(numbers_of(made, shape), set) == [key_of(made)]
 }
 
 test "it gives up on a grade that the board can't have" {
@@ -65,13 +56,13 @@ test "the smallest and the thinnest boards have puzzles" {
 }
 
 test "a seed always gives the same puzzle, and another seed gives another" {
-  board = usual_board(6, false)
+  board = Board(6, usual_shape(6, is_frame: false))
   expect make(board, :easy, 7)?.grid == make(board, :easy, 7)?.grid
   expect make(board, :easy, 7)?.grid != make(board, :easy, 8)?.grid
 }
 
 test "a needlessly long what-if doesn't make a medium puzzle hard" (seed: u32) {
-  made = make(usual_board(4, false), :medium, seed) else panic("no puzzle was found")
+  made = puzzle_for(4, usual_shape(4, is_frame: false), :medium, seed)
   impasse = find_impasse(made.grid, made.steps, :medium)
 
   // Once the key is laid, any of its dominoes is forced, and any other place strands a square.

@@ -9,6 +9,9 @@ import ./puzzle { Puzzle }
 import ./shapes { Extent, Place, Shape, Square }
 import ./tiles { DominoSet, Pips }
 
+// These sets are quick to solve, and both of their usual boards have puzzles of every grade.
+pub type SmallSet = Int where 4 <= it <= 6
+
 // Reads rows of digits, with a slash between rows and a dot for a square in the hole.
 pub fn grid_of(set: DominoSet, picture: Str) -> Grid {
   var numbers = Map<Square, Pips>()
@@ -36,7 +39,8 @@ pub fn frame(columns: Int, rows: Int, hole_columns: Int, hole_rows: Int) -> Shap
 }
 
 pub fn usual_shape(set: DominoSet, is_frame: Bool) -> Shape {
-  if is_frame and standard_frame(set) is some(frame) { frame } else { standard_rectangle(set) }
+  if not is_frame or set == 1 { return standard_rectangle(set) }
+  standard_frame(set) else panic("only double-one has no frame")
 }
 
 pub fn puzzle_for(set: DominoSet, shape: Shape, grade: Grade, seed: Int) -> Puzzle {

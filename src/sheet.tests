@@ -6,7 +6,9 @@ import ./hints { hints_for }
 import ./model
 import ./page { Paper }
 import ./plain_text
-import ./samples { frame, key_of, numbers_of, puzzle_for, rectangle, started, usual_shape }
+import ./samples {
+  SmallSet, frame, key_of, numbers_of, puzzle_for, rectangle, started, usual_shape,
+}
 import ./sheet_words { reasoning_needed, tip }
 import ./svg_reader {
   Label, Outline, Page, attribute, bands, between, expect_readable, group, labels, outlines,
@@ -25,8 +27,6 @@ fn sheet_for(
   made = puzzle_for(set, shape, grade, seed)
   draw(made, shape, page.plan(set, shape.outer, paper, has_labels: false), seed, pages, hints: [])
 }
-
-type SmallSet = Int where 4 <= it <= 6
 
 test "the printed numbers have one answer, and the printed key shows it" (
   set: SmallSet,

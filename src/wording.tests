@@ -1,7 +1,7 @@
 import ./grade { Grade }
 import ./model { Numbers, Spot }
 import ./plain_text
-import ./samples { across, down, grid_of, key_of, numbers_of, puzzle_for, usual_shape }
+import ./samples { SmallSet, across, down, grid_of, key_of, numbers_of, puzzle_for, usual_shape }
 import ./tiles { Tile }
 
 const sample = grid_of(2, "0011/2202/1120")
@@ -119,8 +119,6 @@ fn expect_steps_lead_to_key(set: Int, is_frame: Bool, grade: Grade, seed: Int) {
     :hard => expect 2 <= reader.most_pictured <= 3
   }
 }
-
-type SmallSet = Int where 4 <= it <= 6
 
 test "each printed step is true, and they draw the whole key with the grade's reasoning" (
   set: SmallSet,

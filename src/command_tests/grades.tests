@@ -3,10 +3,9 @@ import server/scenarios { run_command }
 import ../grade { Grade }
 import ../main { with_tool }
 import ../model
+import ../samples { SmallSet }
 import ../svg_reader { between }
 import ./helpers { expect_printout, grade_of_printed, saved_pages }
-
-type SmallSet = Int where 4 <= it <= 6
 
 // A board that's one square thick has no medium or hard puzzle, and every set has one.
 fn thin_board(set: Int, is_frame: Bool) -> Text {
