@@ -1,4 +1,4 @@
-import ./svg_reader { Label }
+import ./svg_reader { PlacedText }
 
 // Gives the page of each line, for hints with these numbers of lines on letter paper. Its first
 // page holds 21 lines of one hint, and any other holds 25.
@@ -40,7 +40,7 @@ test "the widest names and numbers stay inside the margin, wherever the lines br
   lines = wrap_hint(190, ["Find the 18-18.", widest], page_width)
   expect lines[1..].map(line => line.words).join(" ") == widest
   for Line { left, words, .. } in lines {
-    ink = Label { x: left, y: 0, font: 18, is_centered: false, content: words, bold: "" }.ink()
+    ink = PlacedText { x: left, y: 0, font: 18, is_centered: false, content: words, bold: "" }.ink()
     expect ink.x + ink.width <= page_width - 36
   }
 }

@@ -11,8 +11,8 @@ import ./samples {
 }
 import ./sheet_words { reasoning_needed, tip }
 import ./svg_reader {
-  Label, Outline, Page, attribute, bands, between, expect_readable, group, labels, outlines,
-  pages_of, read_borders, read_numbers, strokes,
+  Outline, Page, PlacedText, attribute, bands, between, expect_readable, group, outlines, pages_of,
+  read_borders, read_numbers, strokes, texts,
 }
 import ./tiles { DominoSet, full_set }
 
@@ -87,7 +87,7 @@ test "the puzzle's page has no borders but the board's edges" {
   is_frame = each(false, true)
   svg = sheet_for(6, usual_shape(6, is_frame), :easy, 1, :letter, :puzzle)
   drawn = group(svg, "puzzle")
-  expect outlines(drawn).map(edge => labels(drawn).count(label => edge.holds(label)))
+  expect outlines(drawn).map(edge => texts(drawn).count(text => edge.holds(text)))
     == if is_frame { [56, 0] } else { [56] }
   expect not drawn.contains("<line") and not svg.contains("id=\"key\"")
 }
@@ -95,8 +95,7 @@ test "the puzzle's page has no borders but the board's edges" {
 // Leaves out what may differ between two puzzles: each number's value, and the domino in the tip.
 fn without_numbers(svg: Str) -> List<Text> {
   svg.lines().map(line => {
-    is_figure =
-      labels(line) is [label] and (label.is_number() or label.content.starts_with("Start"))
+    is_figure = texts(line) is [text] and (text.is_number() or text.content.starts_with("Start"))
     if is_figure { line.cut('>').0 } else { line }
   })
 }
@@ -129,9 +128,9 @@ test "the edges, the numbers and the dots of a frame lie on one grid" {
   expect hole
     == Outline { x: edge.x + 2 * side, y: edge.y + 2 * side, width: 3 * side, height: 2 * side }
 
-  for label in labels(drawn) {
-    ink = label.ink()
-    expect (label.x - edge.x) % side == side / 2
+  for text in texts(drawn) {
+    ink = text.ink()
+    expect (text.x - edge.x) % side == side / 2
     expect ((ink.y + ink.height / 2 - edge.y) % side - side / 2).abs() <= 1
   }
 
@@ -153,9 +152,9 @@ test "the checklist is the whole set" {
   shape = usual_shape(set, each(false, true))
   svg = sheet_for(set, shape, :easy, 1, each(Paper.all), :puzzle)
   list = group(svg, "checklist")
-  listed = labels(list)
+  listed = texts(list)
   expect outlines(list).map(tile => {
-    listed.filter(label => tile.holds(label)).map(label => label.content).join("-")
+    listed.filter(text => tile.holds(text)).map(text => text.content).join("-")
   }) == model.whole_set(set).map(((low, high)) => "{low}-{high}")
 }
 
@@ -232,14 +231,14 @@ test "on any paper, each page is what it would be alone, and the key begins wher
   for (pages, within_both, id) in [(Pages.puzzle, front, "puzzle"), (Pages.key, back, "key")] {
     [alone] = pages_of(draw(made, shape, plan, 1, pages, hints: [])) else panic("it has one page")
     expect (alone.top, alone.width, alone.height) == (0, plan.width, plan.height)
-    expect labels(alone.content) == labels(within_both.content)
+    expect texts(alone.content) == texts(within_both.content)
     expect outlines(alone.content) == outlines(within_both.content)
     expect alone.content.contains("id=\"{id}\"")
   }
 }
 
 fn words_on(printed: Page) -> List<Text> {
-  labels(printed.content).filter(label => not label.is_number()).map(label => label.content)
+  texts(printed.content).filter(text => not text.is_number()).map(text => text.content)
 }
 
 test "both pages give the puzzle's own grade, set and number, and words that suit the grade" {
@@ -267,7 +266,7 @@ test "both pages give the puzzle's own grade, set and number, and words that sui
   expect words[5].starts_with(advice)
 }
 
-// Counts off the columns as the ticket does: A to Z without I or O, and then AA, AB and so on.
+// The columns are A to Z without I or O, and then AA, AB and so on.
 fn column_names(count: Int) -> List<Text> {
   alphabet = "A B C D E F G H J K L M N P Q R S T U V W X Y Z".words().map(letter => Text(letter))
   names = alphabet + alphabet.flat_map(first => alphabet.map(second => first + second))
@@ -277,21 +276,21 @@ fn column_names(count: Int) -> List<Text> {
 // Each column's letter is right above it and each row's number at its left, in a different style.
 fn expect_labeled(printed: Page, board_id: Str, outer: Extent) {
   [above, beside] = bands(printed.content) else panic("it has two bands")
-  letters = labels(printed.content).filter(label => above.holds(label))
-  rows = labels(printed.content).filter(label => beside.holds(label))
-  expect letters.map(label => label.content) == column_names(outer.columns)
-  expect rows.map(label => label.content) == List.filled_by(outer.rows, row => "{row + 1}")
+  letters = texts(printed.content).filter(text => above.holds(text))
+  rows = texts(printed.content).filter(text => beside.holds(text))
+  expect letters.map(text => text.content) == column_names(outer.columns)
+  expect rows.map(text => text.content) == List.filled_by(outer.rows, row => "{row + 1}")
 
-  figures = labels(group(printed.content, board_id))
-  expect letters.map(label => label.x) == Set.of(figures.map(label => label.x)).keys().sorted()
-  for at, baseline in Set.of(figures.map(label => label.y)).keys().sorted() {
+  figures = texts(group(printed.content, board_id))
+  expect letters.map(text => text.x) == Set.of(figures.map(text => text.x)).keys().sorted()
+  for at, baseline in Set.of(figures.map(text => text.y)).keys().sorted() {
     expect ((rows[at].y - rows[at].font * 7 / 20) - (baseline - figures[0].font * 7 / 20)).abs()
       <= 1
   }
 
-  expect figures.all(label => label.bold == label.content and label.x > beside.x + beside.width)
-  expect figures.all(label => label.y > above.y + above.height)
-  expect (letters + rows).all(label => label.bold == "")
+  expect figures.all(text => text.bold == text.content and text.x > beside.x + beside.width)
+  expect figures.all(text => text.y > above.y + above.height)
+  expect (letters + rows).all(text => text.bold == "")
 
   // There's a space between any two letters' names, so that they don't read as one.
   for at in 1..letters.size {
@@ -349,7 +348,7 @@ fn expect_hint_pages(
   for at, part in printed {
     expect_readable(part)
     expect (part.top, part.width, part.height) == (at * plan.height, plan.width, plan.height)
-    heading = labels(part.content).filter(label => label.is_centered).map(label => label.content)
+    heading = texts(part.content).filter(text => text.is_centered).map(text => text.content)
     expect heading[..4] == [
       "Hints",
       between(svg, "<title>", "</title>"),
@@ -358,22 +357,20 @@ fn expect_hint_pages(
     ]
     expect heading.join(" ").contains("is misplaced") == (at == 0)
 
-    for label in labels(part.content)
-        .filter(label => not label.is_centered)
-        .sorted_by(label => label.y) {
+    for text in texts(part.content).filter(text => not text.is_centered).sorted_by(text => text.y) {
       // The domino to find is bold, and nothing else is.
-      if label.content.strip_prefix("{pages_used.size + 1}. ") is some(first) {
-        expect label.bold == "{first.cut('.').0}." and label.bold.starts_with("Find the ")
+      if text.content.strip_prefix("{pages_used.size + 1}. ") is some(first) {
+        expect text.bold == "{first.cut('.').0}." and text.bold.starts_with("Find the ")
         pages_used.push([])
         heights.push(0)
       } else {
-        expect label.bold == ""
+        expect text.bold == ""
       }
 
-      if label.x > hint_layout.sentence_left {
-        lines[lines.size - 1] += " {label.content}"
+      if text.x > hint_layout.sentence_left {
+        lines[lines.size - 1] += " {text.content}"
       } else {
-        lines.push(label.content)
+        lines.push(text.content)
       }
 
       pages_used[pages_used.size - 1].push_unique(at)
@@ -418,11 +415,11 @@ test "a hint that's longer than a page is split, and loses nothing" {
 }
 
 // The numbers inside an outline, lowest first.
-fn domino_in(outline: Outline, printed: [Label]) -> Text {
-  inside = printed.filter(label => outline.holds(label))
+fn domino_in(outline: Outline, printed: [PlacedText]) -> Text {
+  inside = printed.filter(text => outline.holds(text))
   inside
-    .sorted_by(label => label.content.to_int() else panic("it's a number"))
-    .map(label => label.content)
+    .sorted_by(text => text.content.to_int() else panic("it's a number"))
+    .map(text => text.content)
     .join("-")
 }
 
@@ -442,7 +439,7 @@ fn is_dot_on(line: Str, outline: Outline, square: Int) -> Bool {
 // at least as wide as half of it, and no stroke may be anywhere else.
 fn crossed_off(svg: Str) -> List<Text> {
   list = group(svg, "checklist")
-  (drawn, figures) = (strokes(list), labels(list))
+  (drawn, figures) = (strokes(list), texts(list))
   var crossed = List<Text>()
   for tile in outlines(list) {
     over = drawn.filter(stroke => stroke.extent().overlaps(tile))
@@ -481,7 +478,7 @@ fn expect_started_sheet(made: Puzzle, shape: Shape, plan: Plan, start: Size) {
 
   // The board gains the key's own lines for the listed dominoes, and loses the dots on them.
   key = group(bare, "key")
-  figures = labels(key)
+  figures = texts(key)
   borders =
     key.lines().filter(line => outlines(line) is [one] and listed.has(domino_in(one, figures)))
   expect borders.size == start and borders.all(line => group(svg, "puzzle").contains(line))

@@ -2,13 +2,14 @@
 import ./model { Numbers, Spot }
 import ./shapes { Extent }
 
+// Any piece of print: a line of words, a number, or the label of a row or a column.
 // `x` is the middle of centered text, and otherwise its left end. `bold` is the part that's bold.
-pub data Label { x: Int, y: Int, font: Int, is_centered: Bool, content: Text, bold: Text }
+pub data PlacedText { x: Int, y: Int, font: Int, is_centered: Bool, content: Text, bold: Text }
 
 pub data Outline { x: Int, y: Int, width: Int, height: Int }
 
-pub fn Outline.holds(self, label: Label) -> Bool {
-  @x < label.x < @x + @width and @y < label.y < @y + @height
+pub fn Outline.holds(self, text: PlacedText) -> Bool {
+  @x < text.x < @x + @width and @y < text.y < @y + @height
 }
 
 pub fn between(text: Str, start: Str, end: Str) -> Text {
@@ -25,8 +26,8 @@ pub fn group(svg: Str, id: Str) -> Text { between(svg, "<g id=\"{id}\">", "</g>"
 const bold_start = " font-weight=\"bold\">"
 const bold_span = "<tspan font-weight=\"bold\">"
 
-pub fn labels(svg: Str) -> List<Label> {
-  svg.lines().filter(line => line.starts_with("<text ")).map(line => Label {
+pub fn texts(svg: Str) -> List<PlacedText> {
+  svg.lines().filter(line => line.starts_with("<text ")).map(line => PlacedText {
     x: attribute(line, "x"),
     y: attribute(line, "y"),
     font: attribute(line, "font-size"),
@@ -91,29 +92,29 @@ fn Stroke.touches(self, box: Outline) -> Bool {
   false
 }
 
-// A label's row and column, among those that the labels line up in.
-fn position(among: [Label], label: Label) -> (Int, Int) {
-  rows_above = Set.of(among.map(other => other.y).filter(y => y < label.y))
-  columns_before = Set.of(among.map(other => other.x).filter(x => x < label.x))
+// A text's row and column, among those that the texts line up in.
+fn position(among: [PlacedText], text: PlacedText) -> (Int, Int) {
+  rows_above = Set.of(among.map(other => other.y).filter(y => y < text.y))
+  columns_before = Set.of(among.map(other => other.x).filter(x => x < text.x))
   (rows_above.size, columns_before.size)
 }
 
 pub fn read_numbers(svg: Str, outer: Extent) -> Numbers {
   var rows: Numbers = List.filled(outer.rows, List<Int?>.filled(outer.columns, none))
-  printed = labels(svg)
-  for label in printed {
-    (row, column) = position(printed, label)
-    rows[row][column] = label.content.to_int()
+  printed = texts(svg)
+  for text in printed {
+    (row, column) = position(printed, text)
+    rows[row][column] = text.content.to_int()
   }
 
   rows
 }
 
 pub fn read_borders(svg: Str) -> List<Spot> {
-  printed = labels(svg)
+  printed = texts(svg)
   var spots = List<Spot>()
   for outline in outlines(svg) {
-    [one, other] = printed.filter(label => outline.holds(label)) else panic("it holds two numbers")
+    [one, other] = printed.filter(text => outline.holds(text)) else panic("it holds two numbers")
     spots.push((position(printed, one), position(printed, other)))
   }
 
@@ -148,7 +149,7 @@ pub fn pages_of(svg: Str) -> List<Page> {
 
   parts = svg.split_text("<g transform=\"translate(0 ").map(part => Text(part))[1..]
   expect svg.count("transform") == parts.size
-  expect svg.count("text-anchor") == 1 + labels(svg).count(label => not label.is_centered)
+  expect svg.count("text-anchor") == 1 + texts(svg).count(text => not text.is_centered)
   expect paper_of(svg) == (width, height / parts.size) and height % parts.size == 0
   parts.map(content => Page {
     top: content.cut_text(")\">").0.to_int() else panic("it's a whole number"),
@@ -179,10 +180,10 @@ fn letter_width(letter: Char) -> Int {
     else panic("the table has this letter")
 }
 
-pub fn Label.is_number(self) -> Bool { @content.to_int() is not none }
+pub fn PlacedText.is_number(self) -> Bool { @content.to_int() is not none }
 
 // The room that the ink takes. Only letters reach below the baseline.
-pub fn Label.ink(self) -> Outline {
+pub fn PlacedText.ink(self) -> Outline {
   half_width = (@content.char_list().sum(letter => letter_width(letter)) * @font).ceil_div(2000)
   above = (73 * @font).ceil_div(100)
   below = if @is_number() { 0 } else { (22 * @font).ceil_div(100) }
@@ -209,9 +210,9 @@ pub fn Outline.overlaps(self, other: Outline) -> Bool {
 fn expect_visible(page: Page) {
   var inked = List<Outline>()
   for line in page.content.lines() {
-    if labels(line) is [label] {
+    if texts(line) is [text] {
       expect not line.contains("fill=")
-      inked.push(label.ink())
+      inked.push(text.ink())
     }
 
     if outlines(line) is [outline] {
@@ -248,12 +249,12 @@ pub fn expect_readable(page: Page) {
   expect not shaded.any(band => drawn.any(outline => outline.overlaps(band)))
 
   var inked = List<Outline>()
-  for label in labels(page.content) {
-    ink = label.ink()
-    expect label.font >= 18 and printable.surrounds(ink)
+  for text in texts(page.content) {
+    ink = text.ink()
+    expect text.font >= 18 and printable.surrounds(ink)
     expect not inked.any(other => other.overlaps(ink))
     expect drawn.all(
-      outline => not outline.overlaps(ink) or (label.is_number() and outline.surrounds(ink))
+      outline => not outline.overlaps(ink) or (text.is_number() and outline.surrounds(ink))
     )
     expect shaded.all(band => not band.overlaps(ink) or band.surrounds(ink))
     expect not crossing.any(stroke => stroke.touches(ink))

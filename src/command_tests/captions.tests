@@ -2,7 +2,7 @@
 import server/scenarios { CommandResult, read_file, run_command }
 import ../grade { Grade }
 import ../main { with_tool }
-import ../svg_reader { Page, between, labels, pages_of }
+import ../svg_reader { Page, between, pages_of, texts }
 import ./helpers { saved_pages }
 
 type SmallStart = Int where 0 <= it <= 7
@@ -10,8 +10,8 @@ type Layout = usual | usual_frame | other_rectangle | other_frame
 
 // The options that someone would type who has just this page, and takes the default for the rest.
 fn options_on(part: Page) -> Text {
-  phrases = labels(part.content)[1..3]
-    .flat_map(label => label.content.split_text(" · ").map(phrase => Text(phrase)))
+  phrases = texts(part.content)[1..3]
+    .flat_map(text => text.content.split_text(" · ").map(phrase => Text(phrase)))
   set_names = ["double-four", "double-five", "double-six"]
   var grade = phrases[0].lower_ascii(), options = ""
   for phrase in phrases[1..] {
@@ -56,7 +56,7 @@ test "on every page, the caption's second line has the board, the start and the 
   )
   with_tool(() => {
     for part in saved_pages("{arguments} {each("", "--hints")}") {
-      expect labels(part.content)[2].content == second_line
+      expect texts(part.content)[2].content == second_line
     }
   })
 }

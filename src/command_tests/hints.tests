@@ -2,11 +2,11 @@
 import server/scenarios { run_command }
 import ../grade { Grade }
 import ../main { with_tool }
-import ../svg_reader { Label, Page, bands, labels }
+import ../svg_reader { Page, PlacedText, bands, texts }
 import ./helpers { expect_printout, saved_pages }
 
-fn look_of(part: Page) -> (Int, Int, List<Label>) {
-  (part.width, part.height, labels(part.content))
+fn look_of(part: Page) -> (Int, Int, List<PlacedText>) {
+  (part.width, part.height, texts(part.content))
 }
 
 test "--hints adds a hint for each domino to the numbers" with scenarios {
@@ -92,6 +92,6 @@ test "the hint pages lie between the puzzle and the key, and each kind can be sa
     expect not hint_pages.is_empty() and hint_pages.all(look => look.2[0].content == "Hints")
     expect back.map(look => look.2[0].content) == ["Answer Key"]
     expect both == front + hint_pages + back
-    expect [front[0], back[0]].all(look => look.2.any(label => label.content == "H"))
+    expect [front[0], back[0]].all(look => look.2.any(text => text.content == "H"))
   })
 }

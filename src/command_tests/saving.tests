@@ -1,7 +1,7 @@
 // Saving a sheet, with --out, --pages and --paper.
 import server/scenarios { CommandResult, read_file, run_command, write_file }
 import ../main { with_tool }
-import ../svg_reader { between, expect_readable, group, labels, pages_of }
+import ../svg_reader { between, expect_readable, group, pages_of, texts }
 import ./helpers { expect_printout }
 
 test "--out saves the sheet, and says what paper it's for" with scenarios {
@@ -34,7 +34,7 @@ test "the saved sheet has the printed numbers, and fits the paper that's named" 
     expect saved == "Saved a.svg, for {paper} paper.\n"
 
     svg = read_file("a.svg") else panic("it was saved")
-    expect labels(group(svg, "puzzle")).map(label => label.content)
+    expect texts(group(svg, "puzzle")).map(text => text.content)
       == numbers.words().map(word => Text(word))
     expect pages_of(svg).map(part => (part.top, part.width, part.height))
       == [(0, width, height), (height, width, height)]

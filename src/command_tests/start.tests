@@ -2,7 +2,7 @@
 import server/scenarios { read_file, run_command }
 import ../grade { Grade }
 import ../main { with_tool }
-import ../svg_reader { group, labels, read_borders }
+import ../svg_reader { group, read_borders, texts }
 import ./helpers { expect_printout, grade_of_printed, saved_pages }
 
 type StartOfFifteen = Int where 1 <= it <= 7
@@ -112,7 +112,7 @@ test "the hint pages leave out the drawn-in dominoes too" with scenarios {
   with_tool(() => {
     [only] = saved_pages("--set 1 --seed 2 --start 1 --hints --pages hints")
       else panic("two hints fit a page")
-    expect labels(only.content).filter(label => not label.is_centered).map(label => label.content)
+    expect texts(only.content).filter(text => not text.is_centered).map(text => text.content)
       == ["1. Find the 1-1. A1 has one partner left.", "2. Find the 0-1. C1 has one partner left."]
   })
 }
