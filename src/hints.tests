@@ -1,10 +1,11 @@
 // These tests follow the printed hints with the plain model, as someone would who has drawn the
 // earlier hints' dominoes and read nothing else.
 import ./grade { Grade }
-import ./model { Numbers, Spot, read_square }
+import ./model { Spot }
 import ./plain_text
 import ./reasoning { Step }
 import ./samples { SmallSet, across, grid_of, key_of, numbers_of, puzzle_for, started, usual_shape }
+import ./sentence_reader { Reader, RuleOut, read_rule_out }
 import ./square_names { square_name }
 import ./wording { describe_dead_end }
 
@@ -26,55 +27,6 @@ fn printed_hints(made: Puzzle) -> List<List<Text>> {
   read_hints(plain_text.hint_list(made, hints_for(made)))
 }
 
-// `open` has the spots that are still possible, which leaves out those that are drawn.
-type Desk { numbers: Numbers, highest: Int, open: List<Spot> }
-
-fn Desk.name(self, spot: Spot) -> Text {
-  (low, high) = model.pair_at(@numbers, spot) else panic("it's on the board")
-  "{low}-{high}"
-}
-
-fn Desk.after(self, laid: Spot) -> Desk {
-  Desk { ..self, open: model.after_laying(@numbers, @open, laid).filter(spot => spot != laid) }
-}
-
-// Reads words that end as "the 1-2 at A1 and B1" does.
-fn Desk.read_domino(self, words: Str) -> Spot {
-  [.., "the", name, "at", one, "and", other] = words.words().list() else panic("it names a place")
-  spot = (read_square(one), read_square(other))
-  expect model.all_spots(@numbers).has(spot) and @name(spot) == name
-  spot
-}
-
-// Returns the open spots for a square such as B1, or a domino such as 1-2.
-fn Desk.spots_for(self, name: Str) -> List<Spot> {
-  if name.contains("-") { return @open.filter(spot => @name(spot) == name) }
-  @open.filter(spot => model.touches(spot, read_square(name)))
-}
-
-// Returns the spot that a sentence rules out, or none if any part of it is untrue.
-fn Desk.ruled_out_by(self, sentence: Str) -> Spot? {
-  (subject, some(rest)) =
-    sentence.trim_suffix(".").cut_text(". It would ") else panic("it says what would happen")
-  spot = @read_domino(subject)
-  if not @open.has(spot) { return none }
-
-  effects = rest.split_text(", which would ").list()
-  var pictured = @after(spot), laid: List<Spot> = [spot]
-  for effect in effects[..effects.size - 1] {
-    forced = @read_domino(effect)
-    if not model.options(@numbers, @highest, pictured.open).has([forced]) { return none }
-    pictured = pictured.after(forced)
-    laid.push(forced)
-  }
-
-  // What's stranded has to be something that still wants a domino.
-  stranded = effects[effects.size - 1].trim_prefix("strand ").trim_prefix("leave no place for the ")
-  wanted = @spots_for(stranded)
-  if wanted.is_empty() or wanted.any(other => laid.has(other)) { return none }
-  if pictured.spots_for(stranded).is_empty() { spot } else { none }
-}
-
 // Returns the domino or the square that a hint ends by saying has only one way to go.
 fn reason_in(lines: [Text]) -> Text {
   match lines[lines.size - 1].words().list() {
@@ -86,22 +38,18 @@ fn reason_in(lines: [Text]) -> Text {
 }
 
 // Returns the spot that a hint leads to, or none if any sentence in it is untrue.
-fn Desk.follow(self, lines: [Text]) -> Spot? {
-  var desk = copy self
+fn follow(take reader: Reader, lines: [Text]) -> Spot? {
   for sentence in lines[1..max(lines.size - 1, 1)] {
-    wrong = try desk.ruled_out_by(sentence)
-    desk.open.retain(spot => spot != wrong)
+    reader.rule_out(try reader.ruled_out_by(read_rule_out(sentence)))
   }
 
-  [spot] = desk.spots_for(reason_in(lines)) else return none
-  if lines[0].starts_with("Find the {@name(spot)}.") { spot } else { none }
+  [spot] = reader.spots_for(reason_in(lines)) else return none
+  if lines[0].starts_with("Find the {reader.name(spot)}.") { spot } else { none }
 }
 
 // Returns the sentence with as few of its forced dominoes as leave it true, and the earlier of two.
-fn Desk.plainest(self, sentence: Str) -> Text? {
-  (subject, some(rest)) = sentence.cut_text(". It would ") else panic("it says what would happen")
-  effects = rest.split_text(", which would ").map(effect => Text(effect))
-  choices: List<List<Text>> = match effects {
+fn shortest_true(reader: Reader, sentence: RuleOut) -> RuleOut? {
+  choices: List<List<Text>> = match sentence.effects {
     [end] => [[end]]
     [only, end] => [[end], [only, end]]
     [first, second, end] => [[end], [first, end], [second, end], [first, second, end]]
@@ -109,28 +57,28 @@ fn Desk.plainest(self, sentence: Str) -> Text? {
   }
 
   choices
-    .map(choice => "{subject}. It would {choice.join(", which would ")}")
-    .first_where(shorter => @ruled_out_by(shorter) is not none)
+    .map(effects => RuleOut { ..sentence, effects })
+    .first_where(shorter => reader.ruled_out_by(shorter) is not none)
 }
 
 // Each hint's rule-outs come from the steps before its domino, in their order. None names a domino
 // that it would be true without, and one is otherwise reworded only if it's no longer true.
-fn expect_rule_outs_from(steps: [Step], grid: Grid, desk: Desk, sentences: [Text]) {
-  var after_steps = copy desk, after_sentences = copy desk, used = 0
+fn expect_rule_outs_from(steps: [Step], grid: Grid, reader: Reader, rule_outs: [Text]) {
+  sentences = rule_outs.map(line => read_rule_out(line))
+  var after_steps = copy reader, after_sentences = copy reader, used = 0
   for step in steps {
     :rule_out(dead_end) = step else continue
-    original = describe_dead_end(grid, dead_end, :lettered)
-    subject = original.cut('.').0
-    wrong = desk.read_domino(subject)
-    if sentences.get(used) is some(sentence) and sentence.starts_with("{subject}.") {
-      expect after_sentences.plainest(sentence) == sentence
-      expect after_sentences.plainest(original) == sentence
+    original = read_rule_out(describe_dead_end(grid, dead_end, :lettered))
+    wrong = reader.read_domino(original.subject)
+    if sentences.get(used) is some(sentence) and sentence.subject == original.subject {
+      expect shortest_true(after_sentences, sentence) == sentence
+      expect shortest_true(after_sentences, original) == sentence
         or after_steps.ruled_out_by(original) is none
-      after_sentences.open.retain(spot => spot != wrong)
+      after_sentences.rule_out(wrong)
       used += 1
     }
 
-    after_steps.open.retain(spot => spot != wrong)
+    after_steps.rule_out(wrong)
   }
 
   expect used == sentences.size
@@ -142,22 +90,21 @@ fn expect_good_hints(set: Int, is_frame: Bool, grade: Grade, seed: Int, start: S
   made = started(bare, shape, start)
   numbers = numbers_of(made, shape)
   hints = printed_hints(made)
-  var desk = Desk { numbers, highest: set, open: model.all_spots(numbers) }, drawn = List<Spot>()
+  var reader = Reader(numbers, set, :lettered)
   for line in plain_text.drawn_in_list(made).lines()[1..] {
-    given = desk.read_domino(line.replace("The ", "the ").trim_suffix("."))
-    desk = desk.after(given)
-    drawn.push(given)
+    given = reader.read_domino(line.replace("The ", "the ").trim_suffix("."))
+    reader.draw(given)
   }
 
   // The hints follow --explain, unless the start has lowered the grade.
-  grade_left = model.grade(numbers, set, drawn)
+  grade_left = model.grade(numbers, set, reader.drawn)
   steps = if grade_left == grade.name { bare.steps } else { made.steps }
   for at, step in steps {
     :lay(forced) = step else continue
     if made.drawn_in.has(forced.place) { continue }
 
-    lines = hints[drawn.size - start]
-    spot = desk.follow(lines) else panic("every sentence is true")
+    lines = hints[reader.drawn.size - start]
+    spot = follow(reader, lines) else panic("every sentence is true")
 
     // It's the domino that the steps draw next.
     Place { first, second } = forced.place
@@ -169,16 +116,16 @@ fn expect_good_hints(set: Int, is_frame: Bool, grade: Grade, seed: Int, start: S
       :tile(tile) => "{tile}"
     }
 
-    reasons = [own_reason, desk.name(spot), square_name(first), square_name(second)]
-    plain_reason = reasons.first_where(reason => desk.spots_for(reason) == [spot])
+    reasons = [own_reason, reader.name(spot), square_name(first), square_name(second)]
+    plain_reason = reasons.first_where(reason => reader.spots_for(reason) == [spot])
     expect (lines.size == 1) == (plain_reason is not none)
     expect reason_in(lines) == (plain_reason else own_reason)
 
     rule_outs = lines.filter(line => line.starts_with("Rule out "))
     expect lines.size == if rule_outs.is_empty() { 1 } else { rule_outs.size + 2 }
-    expect_rule_outs_from(steps[..at], made.grid, desk, rule_outs)
+    expect_rule_outs_from(steps[..at], made.grid, reader, rule_outs)
     for sentence in rule_outs {
-      expect desk.follow(lines.filter(line => line != sentence)) is none
+      expect follow(reader, lines.filter(line => line != sentence)) is none
       expect sentence.count("would") <= match grade_left {
         "easy" => 0
         "medium" => 1
@@ -186,11 +133,10 @@ fn expect_good_hints(set: Int, is_frame: Bool, grade: Grade, seed: Int, start: S
       }
     }
 
-    desk = desk.after(spot)
-    drawn.push(spot)
+    reader.draw(spot)
   }
 
-  expect drawn.size == start + hints.size and drawn.sorted() == key_of(made)
+  expect reader.drawn.size == start + hints.size and reader.drawn.sorted() == key_of(made)
 }
 
 test "each hint stands alone, leads to its domino and has nothing to spare" (
