@@ -1,10 +1,12 @@
 // These tests follow the printed hints with the plain model, as someone would who has drawn the
 // earlier hints' dominoes and read nothing else.
 import ./grade { Grade }
-import ./model { Spot }
+import ./model { Numbers, Spot }
 import ./plain_text
 import ./reasoning { Step }
-import ./samples { SmallSet, across, grid_of, key_of, numbers_of, puzzle_for, started, usual_shape }
+import ./samples {
+  SmallSet, across, grid_of, key_of, numbers_of, puzzle_for, spot_of, started, usual_shape,
+}
 import ./sentence_reader { Reader, RuleOut, read_rule_out }
 import ./square_names { square_name }
 import ./wording { describe_dead_end }
@@ -25,6 +27,13 @@ fn read_hints(printed: Str) -> List<List<Text>> {
 
 fn printed_hints(made: Puzzle) -> List<List<Text>> {
   read_hints(plain_text.hint_list(made, hints_for(made)))
+}
+
+// A hint is one line, unless it has rule-outs between its first line and its last.
+fn rule_outs_in(lines: [Text]) -> List<Text> {
+  rule_outs = lines.filter(line => line.starts_with("Rule out "))
+  expect lines.size == if rule_outs.is_empty() { 1 } else { rule_outs.size + 2 }
+  rule_outs
 }
 
 // Returns the domino or the square that a hint ends by saying has only one way to go.
@@ -61,10 +70,29 @@ fn shortest_true(reader: Reader, sentence: RuleOut) -> RuleOut? {
     .first_where(shorter => reader.ruled_out_by(shorter) is not none)
 }
 
+fn expect_leads_to(reader: Reader, lines: [Text], place: Place) {
+  expect follow(reader, lines) == spot_of(place)
+}
+
+// A hint has the step's reason, unless that needs a rule-out and another reason doesn't.
+fn expect_plainest_reason(reader: Reader, lines: [Text], forced: Forced) {
+  own_reason = match forced.need {
+    :square(square) => square_name(square)
+    :tile(tile) => "{tile}"
+  }
+
+  spot = spot_of(forced.place)
+  Place { first, second } = forced.place
+  reasons = [own_reason, reader.name(spot), square_name(first), square_name(second)]
+  plain_reason = reasons.first_where(reason => reader.spots_for(reason) == [spot])
+  expect (lines.size == 1) == (plain_reason is not none)
+  expect reason_in(lines) == (plain_reason else own_reason)
+}
+
 // Each hint's rule-outs come from the steps before its domino, in their order. None names a domino
 // that it would be true without, and one is otherwise reworded only if it's no longer true.
-fn expect_rule_outs_from(steps: [Step], grid: Grid, reader: Reader, rule_outs: [Text]) {
-  sentences = rule_outs.map(line => read_rule_out(line))
+fn expect_rule_outs_from(reader: Reader, lines: [Text], grid: Grid, steps: [Step]) {
+  sentences = rule_outs_in(lines).map(line => read_rule_out(line))
   var after_steps = copy reader, after_sentences = copy reader, used = 0
   for step in steps {
     :rule_out(dead_end) = step else continue
@@ -84,59 +112,58 @@ fn expect_rule_outs_from(steps: [Step], grid: Grid, reader: Reader, rule_outs: [
   expect used == sentences.size
 }
 
+fn expect_no_spare_rule_out(reader: Reader, lines: [Text]) {
+  for sentence in rule_outs_in(lines) {
+    expect follow(reader, lines.filter(line => line != sentence)) is none
+  }
+}
+
+fn expect_within_grade(lines: [Text], grade: Str) {
+  most_pictured = match grade {
+    "easy" => 0
+    "medium" => 1
+    else => 3
+  }
+
+  expect rule_outs_in(lines).all(sentence => sentence.count("would") <= most_pictured)
+}
+
+// Returns a reader who has drawn the dominoes that are listed as drawn in.
+fn reader_at_start(given: Puzzle, numbers: Numbers) -> Reader {
+  var reader = Reader(numbers, given.grid.set, :lettered)
+  for line in plain_text.drawn_in_list(given).lines()[1..] {
+    reader.draw(reader.read_domino(line.replace("The ", "the ").trim_suffix(".")))
+  }
+
+  reader
+}
+
+// Goes through a puzzle's hints in order, and holds each to all of the rules above.
 fn expect_good_hints(set: Int, is_frame: Bool, grade: Grade, seed: Int, start: Size = 0) {
   shape = usual_shape(set, is_frame)
   bare = puzzle_for(set, shape, grade, seed)
-  made = started(bare, shape, start)
-  numbers = numbers_of(made, shape)
-  hints = printed_hints(made)
-  var reader = Reader(numbers, set, :lettered)
-  for line in plain_text.drawn_in_list(made).lines()[1..] {
-    given = reader.read_domino(line.replace("The ", "the ").trim_suffix("."))
-    reader.draw(given)
-  }
+  given = started(bare, shape, start)
+  numbers = numbers_of(given, shape)
+  hints = printed_hints(given)
+  var reader = reader_at_start(given, numbers)
 
   // The hints follow --explain, unless the start has lowered the grade.
   grade_left = model.grade(numbers, set, reader.drawn)
-  steps = if grade_left == grade.name { bare.steps } else { made.steps }
+  steps = if grade_left == grade.name { bare.steps } else { given.steps }
   for at, step in steps {
     :lay(forced) = step else continue
-    if made.drawn_in.has(forced.place) { continue }
+    if given.drawn_in.has(forced.place) { continue }
 
     lines = hints[reader.drawn.size - start]
-    spot = follow(reader, lines) else panic("every sentence is true")
-
-    // It's the domino that the steps draw next.
-    Place { first, second } = forced.place
-    expect spot == ((first.row, first.column), (second.row, second.column))
-
-    // It has the step's reason, unless that needs a rule-out and another reason doesn't.
-    own_reason = match forced.need {
-      :square(square) => square_name(square)
-      :tile(tile) => "{tile}"
-    }
-
-    reasons = [own_reason, reader.name(spot), square_name(first), square_name(second)]
-    plain_reason = reasons.first_where(reason => reader.spots_for(reason) == [spot])
-    expect (lines.size == 1) == (plain_reason is not none)
-    expect reason_in(lines) == (plain_reason else own_reason)
-
-    rule_outs = lines.filter(line => line.starts_with("Rule out "))
-    expect lines.size == if rule_outs.is_empty() { 1 } else { rule_outs.size + 2 }
-    expect_rule_outs_from(steps[..at], made.grid, reader, rule_outs)
-    for sentence in rule_outs {
-      expect follow(reader, lines.filter(line => line != sentence)) is none
-      expect sentence.count("would") <= match grade_left {
-        "easy" => 0
-        "medium" => 1
-        else => 3
-      }
-    }
-
-    reader.draw(spot)
+    expect_leads_to(reader, lines, forced.place)
+    expect_plainest_reason(reader, lines, forced)
+    expect_rule_outs_from(reader, lines, given.grid, steps[..at])
+    expect_no_spare_rule_out(reader, lines)
+    expect_within_grade(lines, grade_left)
+    reader.draw(spot_of(forced.place))
   }
 
-  expect reader.drawn.size == start + hints.size and reader.drawn.sorted() == key_of(made)
+  expect reader.drawn.size == start + hints.size and reader.drawn.sorted() == key_of(given)
 }
 
 test "each hint stands alone, leads to its domino and has nothing to spare" (

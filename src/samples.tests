@@ -59,8 +59,8 @@ pub fn numbers_of(made: Puzzle, shape: Shape) -> Numbers {
 }
 
 // A puzzle's key, in the model's terms.
-pub fn key_of(made: Puzzle) -> List<Spot> {
-  made.key.map(place => (position(place.first), position(place.second))).sorted()
-}
+pub fn key_of(made: Puzzle) -> List<Spot> { made.key.map(place => spot_of(place)).sorted() }
+
+pub fn spot_of(place: Place) -> Spot { (position(place.first), position(place.second)) }
 
 fn position(square: Square) -> (Int, Int) { (square.row, square.column) }
