@@ -28,6 +28,7 @@ pub spec fn are_rest_of(steps: [Step], count: Size, rest: [Step]) -> Bool {
     and rest.filter(step => step is :rule_out(_)) == steps.filter(step => step is :rule_out(_))
 }
 
+// Some grade below this one allows all of the steps.
 spec fn are_easier_than(grade: Grade, steps: [Step]) -> Bool {
   any easier: Grade {
     easier.lookahead < grade.lookahead
@@ -50,6 +51,7 @@ pub fn with_start(board: Board, bare: Puzzle, count: Size) -> Puzzle {
     none => skip_first_dominoes(bare.steps, count)
   }
 
+  // Any steps but the bare puzzle's own will lower the grade.
   prove are_easier_than(bare.grade, steps) or are_rest_of(bare.steps, count, steps)
 
   // The check asks where the grade just below the steps' own gets stuck. The attempts go up one

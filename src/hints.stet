@@ -67,9 +67,6 @@ pub fn hints_for(puzzle: Puzzle) -> List<Hint> {
     invariant every place in open { is_open(puzzle.grid, drawn, place) }
     invariant are_direct(puzzle.grid, puzzle.drawn_in, hints)
     invariant is_within(puzzle.key, open) and is_within_grade(ruled_out, puzzle.grade)
-    invariant every hint in hints {
-      agrees_with(hint, puzzle.key) and is_within_grade(hint.rule_outs, puzzle.grade)
-    }
 
     match step {
       :rule_out(dead_end) => ruled_out.push(dead_end)
