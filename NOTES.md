@@ -26,7 +26,6 @@
 - A frame has at least one square on each side of its hole. Double-one is too small for a frame.
 - `--frame` alone chooses the frame, whatever the grade, so double-three's is only ever easy.
   `--hole` needs `--size`, and implies `--frame`. `--frame` with `--size` needs `--hole`.
-- One puzzle number may have the same borders in several grades.
 - The search gives up after a fixed amount of work, so exit code 1 doesn't mean that no such puzzle exists.
 
 ### The sheet
