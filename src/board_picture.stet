@@ -43,7 +43,7 @@ fn Area.y(self, row: Int) -> Int { @top + row * @square }
 fn Area.outline(self, corner: Square, extent: Extent, fill: Str) -> Html {
   (width, height) = (extent.columns * @square, extent.rows * @square)
   edge = Rectangle { x: @x(corner.column), y: @y(corner.row), width, height }
-  edge.outlined(radius: 6, fill, thickness: 3.0)
+  edge.outlined(radius: 6, fill, thickness: "3")
 }
 
 // Labels are in plain type on gray bands, so that they aren't taken for the board's bold numbers.
@@ -114,5 +114,5 @@ fn border(area: Area, place: Place) -> Html {
   y = area.y(place.first.row) + inset
   width = area.x(place.second.column + 1) - inset - x
   height = area.y(place.second.row + 1) - inset - y
-  Rectangle { x, y, width, height }.outlined(radius: area.square / 5, "#f0f0f0", thickness: 2.5)
+  Rectangle { x, y, width, height }.outlined(radius: area.square / 5, "#f0f0f0", thickness: "2.5")
 }

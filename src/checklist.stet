@@ -28,7 +28,7 @@ fn listed_tile(x: Int, y: Int, plan: Plan, tile: Tile) -> Html {
   fill = if tile.low == tile.high { "#e4e4e4" } else { "white" }
   edge = Rectangle { x, y, width: 2 * half, height: half }
   Html.join([
-    edge.outlined(radius: half / 6, fill, thickness: 1.5),
+    edge.outlined(radius: half / 6, fill, thickness: "1.5"),
     svg.upright_line(x + half, y + 4, y + half - 4),
     svg.number(x, y, half, plan.checklist_font, tile.low),
     svg.number(x + half, y, half, plan.checklist_font, tile.high),

@@ -34,8 +34,8 @@ pub fn group_with_class(class: Str, parts: [Html]) -> Html {
 
 pub data Rectangle { x: Int, y: Int, width: Int, height: Int }
 
-// Draws it with round corners and a black edge.
-pub fn Rectangle.outlined(self, radius: Int, fill: Str, thickness: F64) -> Html {
+// Draws it with round corners and a black edge. The thickness is text, as floats are slow to print.
+pub fn Rectangle.outlined(self, radius: Int, fill: Str, thickness: Str) -> Html {
   """
     <rect x="{@x}" y="{@y}" width="{@width}" height="{@height}" rx="{radius}" fill="{fill}" stroke="black" stroke-width="{thickness}"></rect>
 
