@@ -150,9 +150,9 @@ These things are proved outright:
   grade's own steps in the same way.
 - No hint looks further ahead than the printed grade allows, or rules anything out when the start and
   the earlier hints' dominoes already force its domino.
-- The numbers are given a size of at least 18 points. The space that's set aside for the board, its
-  labels and the checklist is inside half-inch margins. Each line of the hints gets a space of its
-  own, in order and above the bottom margin.
+- The numbers on the board and in the checklist are given a size of at least 18 points. The space
+  that's set aside for those and for any labels is inside half-inch margins. Once the hints are broken
+  into lines, each line gets a space of its own, in order and above the bottom margin.
 
 The proofs begin once the options have been read, and end before anything is worded or drawn. They use
 the program's own definitions of a step, and of what a domino covers. `stet prove` checks them.
@@ -167,9 +167,10 @@ and solve and grade it with a plain model that shares no code with the program.
   sheet again.
 - The text and the sheet show the puzzle that was checked, with its key, its grade, the right labels
   and a checklist of the whole set. The puzzle's page gives away no border but the start's.
-- Each sentence of `--explain`, of the hints and of the tip is true. The start and the hints together
-  give each domino just once. A hint's rule-outs come from the steps, and it has no rule-out or forced
-  domino to spare.
+- Each sentence of `--explain` and of the hints is true. An easy sheet's tip names the right domino,
+  and a medium one's is enough to finish the puzzle, together with the easy steps.
+- The start and the hints together give each domino just once. A hint's rule-outs come from the steps,
+  and it has no rule-out or forced domino to spare.
 - All print is black, at least 18 points, inside the margins and clear of other print. Each page is the
   size of the paper that's named, and the hint pages read as the hints on the screen do.
 

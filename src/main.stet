@@ -97,7 +97,7 @@ fn advice(options: Options) -> Text {
 }
 
 fn run(options: Options) {
-  // Each thing that's printed or drawn has one claim, which says what it's given to show.
+  // Each claim is about one part of the output, and says what that part is given to show.
   claim before plain_text.heading(started, shape, _) {
     is_puzzle_asked_for(options, shape, started)
   }
